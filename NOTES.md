@@ -1,0 +1,18 @@
+# Notes
+
+## Open questions
+- SPEC.md doesn't say when more room has stopped "helping much". Here it's when doubling the room
+  would serve less than 5% more of the repeats, and a caller can choose another share.
+- SPEC.md doesn't say how memory is measured. Here the limit is a number of keys. The keys themselves
+  are kept, so that two with the same hash can't spoil an exact distance, and so a long key takes
+  more room than a short one.
+
+## Rules that must always hold
+1. Until sampling begins, every distance is the one that a full scan of my keys would give.
+2. A key's first use is counted apart, and never passes for a repeat.
+3. Whether a key is followed depends only on its hash and the current cutoff. The cutoff never rises,
+   so a key that was dropped can't come back looking new.
+4. The share of repeats never falls as the distance grows, and stays between none and all.
+5. However many keys I put in, no more are kept than I allowed, and sampling doesn't begin while they
+   all fit.
+6. I'm never told to stop at a size where twice the room would still help much.

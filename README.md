@@ -1,0 +1,2 @@
+# reuse
+A Stet package that profiles how many different keys pass between repeat uses of the same key.

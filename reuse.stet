@@ -1,0 +1,3 @@
+// Profiles how many different keys pass between repeat uses of the same key.
+
+pub module
