@@ -1,0 +1,14 @@
+import random
+import ../tests/model { scanned_distance }
+
+test "a key that's used twice in between counts once" {
+  var recency = Recency<Text>.new()
+  distances = ["a", "b", "b", "c", "a", "a", "c"].map(key => recency.touch(key))
+  expect distances == [none, none, 0, none, 2, 0, 1]
+}
+
+test "distances match a full scan across many renumberings" (seed: u32, variety: u8) {
+  var rng = random.new(seed), recency = Recency<Int>.new()
+  keys = List.filled_by(1200, _ => rng.below(1 + rng.below(1 + Int(variety))))
+  for at, key in keys { expect recency.touch(key) == scanned_distance(keys, at) }
+}
