@@ -1,0 +1,44 @@
+fn profile_of(counts: [(Size, Size)]) -> Profile {
+  Profile.new(0, counts.map(((distance, repeats)) => Bin { distance, repeats }))
+}
+
+// Makes a profile from any list, by taking each distance as the gap after the previous one.
+fn drawn_profile(steps: [(u8, u8)]) -> Profile {
+  var bins = List<Bin>(), distance = -1
+  for (gap, repeats) in steps {
+    distance += 1 + Int(gap) / 8
+    bins.push(Bin { distance, repeats: 1 + Int(repeats) })
+  }
+
+  Profile.new(0, bins)
+}
+
+test "the share within a distance includes that distance" {
+  profile = profile_of([(0, 1), (3, 2), (10, 1)])
+  shares = [-1, 0, 2, 3, 9, 10].map(distance => profile.share_within(distance))
+  expect shares == [0.0, 0.25, 0.25, 0.75, 0.75, 1.0]
+  expect profile.share_within(Int.min_value()) == 0.0
+  expect profile.share_within(Int.max_value()) == 1.0
+}
+
+test "a repeat needs room for its own key and those in between" {
+  profile = profile_of([(0, 1), (3, 2), (10, 1)])
+  expect [0, 1, 3, 4].map(size => profile.share_served(size)) == [0.0, 0.25, 0.25, 0.75]
+  expect [0.0, 0.25, 0.26, 0.75, 1.0].map(share => profile.size_for(share)) == [0, 1, 4, 4, 11]
+}
+
+test "with no repeats there's no share and no size" {
+  profile = profile_of([])
+  expect profile.repeats() == 0 and profile.repeats_within(5) == 0
+  expect profile.share_within(5) is none and profile.size_for(each(0.0, 0.5)) is none
+}
+
+test "the size for a share serves it, and one less doesn't" (steps: List<(u8, u8)>, part: u8) {
+  profile = drawn_profile(steps + [(0, 0)])
+  share = F64(part) / 255.0
+  size = profile.size_for(share) else panic("there's a repeat")
+  expect profile.share_served(size) is some(served) and served >= share
+  if size > 0 {
+    expect profile.share_served(size - 1) is some(less) and less < share
+  }
+}
