@@ -1,0 +1,50 @@
+// Counts repeats by distance, in memory that grows only with the logarithm of the longest.
+
+import ./profile { Bin, is_ascending }
+
+// Past the exact distances, each doubling has 2^8 slots, so a distance is rounded up by under 0.4%.
+const precision_bits = 8
+const slots_per_doubling = 1 << precision_bits
+
+// One followed use stands for many, and with a poor enough hash their sum would overflow an Int.
+pub type Weight = i128 where it >= 0
+
+// Each distance under `exact_below` has a slot of its own.
+pub type Histogram { exact_below: Size, weights: List<Weight> = [] }
+
+pub fn Histogram.new(exact_below: Size) -> Histogram { Histogram { exact_below } }
+
+pub fn Histogram.add(edit self, distance: Size, weight: Weight) {
+  slot = @slot_for(distance)
+  if slot >= @weights.size { @weights.grow_to(slot + 1, 0) }
+  @weights[slot] += weight
+}
+
+// Returns a bin for each slot that isn't empty.
+pub fn Histogram.bins(self) -> List<Bin> {
+  claim is_ascending(result)
+
+  var bins = List<Bin>()
+  for slot, weight in @weights {
+    if weight > 0 {
+      bins.push(Bin { distance: @longest_in(slot), repeats: Size(weight) })
+    }
+  }
+
+  bins
+}
+
+// Past the exact distances, a slot is like a small float, with an exponent and some leading bits.
+fn Histogram.slot_for(self, distance: Size) -> Size {
+  if distance < @exact_below { return distance }
+  excess = distance - @exact_below
+  shift = (u64(excess) / (2 * slots_per_doubling)).bit_width()
+  @exact_below + shift * slots_per_doubling + (excess >> shift)
+}
+
+fn Histogram.longest_in(self, slot: Size) -> Size {
+  if slot < @exact_below + slots_per_doubling { return slot }
+  shift = (slot - @exact_below) / slots_per_doubling - 1
+  leading_bits = slots_per_doubling + (slot - @exact_below) % slots_per_doubling
+  @exact_below + ((leading_bits + 1) << shift) - 1
+}

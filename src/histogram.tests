@@ -1,0 +1,36 @@
+type Distance = Int where 0 <= it < 1 << 55
+
+test "short distances are kept exactly, and listed in order" {
+  var histogram = Histogram.new(5000)
+  for (distance, weight) in [(4999, 1), (0, 2), (4998, 1), (4999, 3)] {
+    histogram.add(distance, weight)
+  }
+
+  expect histogram.bins().map(bin => (bin.distance, bin.repeats)) == [(0, 2), (4998, 1), (4999, 4)]
+}
+
+fn expect_close_rounding(histogram: Histogram, distance: Size) {
+  rounded = histogram.longest_in(histogram.slot_for(distance))
+  expect distance <= rounded <= distance + distance / 256
+  expect histogram.slot_for(rounded + 1) == histogram.slot_for(distance) + 1
+}
+
+test "a long distance is rounded up by under 0.4%" (exact_below: u16, distance: Distance) {
+  expect_close_rounding(Histogram.new(exact_below), distance)
+}
+
+test "the slots leave no gap where their width changes" {
+  histogram = Histogram.new(each(0, 1, 100))
+  for distance in 0..5000 { expect_close_rounding(histogram, distance) }
+  for bits in 12..=54 {
+    for near in -1..=1 {
+      expect_close_rounding(histogram, histogram.exact_below + (1 << bits) + near)
+    }
+  }
+}
+
+test "a distance of a trillion takes a few thousand slots" {
+  var histogram = Histogram.new(100)
+  histogram.add(1_000_000_000_000, 1)
+  expect histogram.weights.size < 9000
+}
