@@ -21,7 +21,7 @@ pub spec fn is_ascending(bins: [Bin]) -> Bool {
   }
 }
 
-internal fn Profile.new(first_uses: Size, take bins: List<Bin>) -> Profile {
+pub fn of_bins(first_uses: Size, take bins: List<Bin>) -> Profile {
   proved require is_ascending(bins)
 
   var totals: List<Size> = [0]

@@ -1,0 +1,63 @@
+// Before sampling begins, everything has to match a full scan.
+
+import reuse { Bin, Profiler, Use }
+import ./model { scanned_distance }
+
+type FewKeys = Int where -3 <= it <= 3
+
+fn expect_full_scan(keys: [Int]) {
+  var profiler = Profiler<Int>.new(), distances = List<Int>()
+  for at, key in keys {
+    if scanned_distance(keys, at) is some(distance) {
+      expect profiler.record(key) == :repeat(distance)
+      distances.push(distance)
+    } else {
+      expect profiler.record(key) == :first
+    }
+  }
+
+  profile = profiler.profile()
+  expect profile.first_uses == Set.of(keys).size and profile.repeats() == distances.size
+  for limit in -1..=profile.first_uses {
+    expect profile.repeats_within(limit) == distances.count(distance => distance <= limit)
+  }
+}
+
+test "a morning at a workbench" {
+  var profiler = Profiler<Text>.new()
+  for tool in "saw drill saw file file drill saw".words() { profiler.record(tool) }
+  profile = profiler.profile()
+  expect profile.first_uses == 3
+  expect profile.bins == [
+    Bin { distance: 0, repeats: 1 },
+    Bin { distance: 1, repeats: 1 },
+    Bin { distance: 2, repeats: 2 },
+  ]
+
+  expect profile.share_within(1) == 0.5
+}
+
+test "no uses give an empty profile" {
+  profile = Profiler<Int>.new().profile()
+  expect profile.first_uses == 0 and profile.bins.is_empty() and profile.share_within(9) is none
+}
+
+test "any keys match a full scan" (keys: List<Int>) { expect_full_scan(keys) }
+
+test "keys that often repeat match a full scan" (keys: List<FewKeys>) {
+  expect_full_scan(keys.map(key => Int(key)))
+}
+
+test "every run of six uses of four keys matches a full scan" {
+  for digits in 0..1 << 12 {
+    expect_full_scan(List.filled_by(6, place => (digits >> (2 * place)) & 3))
+  }
+}
+
+test "a profile doesn't change with later uses, or disturb them" {
+  var profiler = Profiler<Int>.new()
+  for key in [1, 2, 1] { profiler.record(key) }
+  earlier = profiler.profile()
+  expect profiler.record(2) == Use.repeat(1)
+  expect earlier.repeats() == 1 and profiler.profile().repeats() == 2
+}
