@@ -1,0 +1,87 @@
+// Chooses which keys to follow, by comparing their hashes with a cutoff.
+
+import splitmix
+import xxh
+
+// A key's type says how to hash it. Equal keys must have equal hashes, and different keys seldom
+// should. The hash needn't look random, since it's scrambled before it's used.
+pub trait Hashed { hash(self) -> u64 uses nothing }
+
+pub Int is Hashed {
+  fn hash(self) -> u64 { u64.wrap(self) }
+}
+
+pub i32 is Hashed {
+  fn hash(self) -> u64 { u64.wrap(self) }
+}
+
+pub u8 is Hashed {
+  fn hash(self) -> u64 { self }
+}
+
+pub u16 is Hashed {
+  fn hash(self) -> u64 { self }
+}
+
+pub u32 is Hashed {
+  fn hash(self) -> u64 { self }
+}
+
+pub u64 is Hashed {
+  fn hash(self) -> u64 { self }
+}
+
+pub Text is Hashed {
+  fn hash(self) -> u64 { xxh.xxh64(self) }
+}
+
+pub List<T: Hashed> is Hashed {
+  fn hash(self) -> u64 {
+    var combined: u64 = 0
+    for item in self {
+      combined = splitmix.mix(combined +% splitmix.increment) ^ item.hash()
+    }
+
+    combined
+  }
+}
+
+const hash_bits = 56
+pub const hash_count = 1 << hash_bits
+
+pub type Hash = Int where 0 <= it < hash_count
+
+// Spreads keys evenly over the hashes, in a different way for each seed.
+pub type Scrambler { salt: u64 }
+
+pub fn Scrambler.new(seed: u64) -> Scrambler {
+  // Mixing leaves 0 as 0. Without the increment, the default seed would always follow key 0, which
+  // is often the busiest.
+  Scrambler { salt: splitmix.mix(seed +% splitmix.increment) }
+}
+
+pub fn Scrambler.scramble(self, hash: u64) -> Hash {
+  Int(splitmix.mix(hash ^ @salt) >> (64 - hash_bits))
+}
+
+pub type OneIn = Int where 1 <= it <= 2 * hash_count
+
+// The hashes below `limit` are followed, which is one in every `one_in`. Keeping that a whole
+// number keeps all the estimates whole too.
+pub type Cutoff { pub readonly one_in: OneIn = 1, pub readonly limit: Size = hash_count }
+  claim @limit == hash_count / @one_in
+
+pub fn Cutoff.new() -> Cutoff { Cutoff {} }
+
+pub fn Cutoff.admits(self, hash: Hash) -> Bool { hash < @limit }
+
+// Each step drops about a ninth of the sample, apart from the first few, which drop up to half.
+// Smaller steps would keep the sample fuller, but each one costs a visit to every key in it.
+pub fn Cutoff.lower(edit self) {
+  require @limit > 0
+
+  claim @one_in > old @one_in and @limit <= old @limit
+
+  @one_in += @one_in.ceil_div(8)
+  @limit = hash_count / @one_in
+}

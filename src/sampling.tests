@@ -1,0 +1,38 @@
+test "the first cutoff admits every hash" (hash: Hash) { expect Cutoff.new().admits(hash) }
+
+test "a cutoff can be lowered until it admits nothing" {
+  var cutoff = Cutoff.new(), rates = List<Int>()
+  while cutoff.limit > 0 {
+    cutoff.lower()
+    rates.push(cutoff.one_in)
+  }
+
+  expect rates[..11] == [2, 3, 4, 5, 6, 7, 8, 9, 11, 13, 15]
+  expect not cutoff.admits(0)
+}
+
+test "keys that follow a pattern are admitted at the cutoff's rate" {
+  scrambler = Scrambler.new(each(0, 1, 99))
+  step = each(1, -1, 4096, 1 << 32)
+  var cutoff = Cutoff.new()
+  while cutoff.one_in < 8 { cutoff.lower() }
+
+  numbers = List.filled_by(8000, n => n * step)
+  texts = numbers.map(n => "page/{n}")
+  expect 880 <= numbers.count(key => cutoff.admits(scrambler.scramble(key.hash()))) <= 1120
+  expect 880 <= texts.count(key => cutoff.admits(scrambler.scramble(key.hash()))) <= 1120
+}
+
+test "the default seed doesn't favor key 0" {
+  expect Scrambler.new(0).scramble(0) > hash_count / 100
+}
+
+test "a number hashes alike in each type that can hold it" (n: u8) {
+  hashes = [Int(n).hash(), i32(n).hash(), u16(n).hash(), u32(n).hash(), u64(n).hash()]
+  expect hashes.all(hash => hash == n.hash())
+}
+
+test "a list's hash depends on its length and its order" {
+  lists: List<List<Int>> = [[], [0], [0, 0], [1], [0, 1], [1, 0], [1, 1]]
+  expect Set.of(lists.map(list => list.hash())).size == lists.size
+}
