@@ -1,37 +1,83 @@
 // Profiles how many different keys pass between repeat uses of the same key.
+//
+//     var profiler = Profiler<Text>.new()
+//     for page in requests { profiler.record(page) }
+//     share = profiler.profile().share_within(1000)
+//
+// That number of keys is the repeat's distance. A profiler follows every key until it has too many,
+// and from then on follows those whose hashes are under a cutoff, which it lowers as it needs to.
 
 pub module
 
-import ./src/histogram { Histogram }
 import ./src/profile as profiles
 import ./src/recency { Recency }
+import ./src/sampling { Cutoff, Scrambler }
+import ./src/tally { Tally }
+
+pub type Hash = sampling.Hash
 
 pub type Profile = profiles.Profile
 pub type Bin = profiles.Bin
+pub trait Hashed = sampling.Hashed
 
-// What one use turned out to be. A repeat holds its distance.
-pub type Use = first | repeat(Size)
+pub type MaxKeys = Size where it >= 1
 
-pub type Profiler<K: Key + Copy + Owned> {
+pub const default_max_keys = 16_384
+
+// What one use turned out to be. A repeat holds its distance, which is an estimate once sampling
+// has begun. A use is skipped if its key isn't followed.
+pub type Use = first | repeat(Size) | skipped
+
+pub type Profiler<K: Key + Copy + Owned + Hashed> {
+  pub readonly max_keys: MaxKeys,
+  scrambler: Scrambler,
+  current_cutoff: Cutoff,
   recency: Recency<K>,
-  first_uses: Size = 0,
-  histogram: Histogram,
+  tally: Tally,
 }
 
-pub fn Profiler.new() -> Profiler<K> {
-  Profiler { recency: Recency.new(), histogram: Histogram.new(1 << 48) }
+// Returns a profiler that's exact for up to `max_keys` different keys, and never keeps more. Memory
+// is only taken as keys arrive. Each seed chooses another sample.
+pub fn Profiler.new(max_keys: MaxKeys = default_max_keys, seed: u64 = 0) -> Profiler<K> {
+  Profiler {
+    max_keys,
+    scrambler: Scrambler.new(seed),
+    current_cutoff: Cutoff.new(),
+    recency: Recency.new(),
+    tally: Tally.new(max_keys),
+  }
 }
 
 // Records one use of a key.
 pub fn Profiler.record(edit self, key: K) -> ignorable Use {
-  distance = @recency.touch(key) else {
-    @first_uses += 1
-    return :first
+  if not @follows(key) {
+    @tally.add_skipped()
+    return :skipped
   }
 
-  @histogram.add(distance, 1)
-  :repeat(distance)
+  one_in = @current_cutoff.one_in
+  if @recency.touch(key) is some(between) { return :repeat(@tally.add_repeat(between, one_in)) }
+
+  @tally.add_first_use(one_in)
+  while @recency.size() > @max_keys {
+    @current_cutoff.lower()
+    @recency.retain(kept => @current_cutoff.admits(@scrambler.scramble(kept.hash())))
+  }
+
+  :first
 }
 
 // Sums up the uses so far. It changes nothing, so recording can carry on afterward.
-pub fn Profiler.profile(self) -> Profile { profiles.of_bins(@first_uses, @histogram.bins()) }
+pub fn Profiler.profile(self) -> Profile { @tally.profile(@current_cutoff.one_in) }
+
+// Says whether a use of this key would be looked at now.
+pub fn Profiler.follows(self, key: K) -> Bool { @current_cutoff.admits(@hash_of(key)) }
+
+// Returns the hash that's compared with the cutoff, which depends only on the key and the seed.
+pub fn Profiler.hash_of(self, key: K) -> Hash { @scrambler.scramble(key.hash()) }
+
+// The keys whose hashes are below this are followed. It starts at 2^56, which is above them all.
+pub fn Profiler.cutoff(self) -> Size { @current_cutoff.limit }
+
+// Returns how many keys are being kept.
+pub fn Profiler.kept_keys(self) -> Size { @recency.size() }

@@ -5,6 +5,9 @@ pub data Bin { distance: Size, repeats: Size }
 
 // What a profiler had seen at one moment. Later uses don't change it.
 pub type Profile {
+  // One key in this many was being followed. Unless that's 1, the counts and distances are
+  // estimates, and sizes closer together than this can't be told apart.
+  pub readonly one_in: Int,
   pub readonly first_uses: Size,
   // The histogram, from the shortest distance to the longest.
   pub readonly bins: List<Bin>,
@@ -21,13 +24,15 @@ pub spec fn is_ascending(bins: [Bin]) -> Bool {
   }
 }
 
-pub fn of_bins(first_uses: Size, take bins: List<Bin>) -> Profile {
+pub fn of_bins(one_in: Int, first_uses: Size, take bins: List<Bin>) -> Profile {
   proved require is_ascending(bins)
 
   var totals: List<Size> = [0]
   for at, bin in bins { totals.push(totals[at] + bin.repeats) }
-  Profile { first_uses, bins, totals }
+  Profile { one_in, first_uses, bins, totals }
 }
+
+pub fn Profile.is_exact(self) -> Bool { @one_in == 1 }
 
 pub fn Profile.repeats(self) -> Size {
   claim result == @bins.sum(bin => bin.repeats)

@@ -1,5 +1,5 @@
 fn profile_of(counts: [(Size, Size)]) -> Profile {
-  of_bins(0, counts.map(((distance, repeats)) => Bin { distance, repeats }))
+  of_bins(1, 0, counts.map(((distance, repeats)) => Bin { distance, repeats }))
 }
 
 // Makes a profile from any list, by taking each distance as the gap after the previous one.
@@ -10,7 +10,7 @@ fn drawn_profile(steps: [(u8, u8)]) -> Profile {
     bins.push(Bin { distance, repeats: 1 + Int(repeats) })
   }
 
-  of_bins(0, bins)
+  of_bins(1, 0, bins)
 }
 
 test "the share within a distance includes that distance" {

@@ -25,6 +25,15 @@ pub fn Recency.touch(edit self, key: K) -> Size? {
   @positions.size - 1 - @timeline.occupied_before(previous)
 }
 
+// Forgets the keys that `keep` rejects. They no longer count toward any distance.
+pub fn Recency.retain(edit self, keep: pure fn(K) -> Bool) {
+  for key, position in @positions {
+    if not keep(key) { @timeline.vacate(position) }
+  }
+
+  @positions.retain((key, _) => keep(key))
+}
+
 // Closes the gaps in the timeline, which keeps its length in proportion to the number of keys.
 fn Recency.renumber(edit self) {
   for _, edit position in @positions { position = @timeline.occupied_before(position) }

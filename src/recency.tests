@@ -12,3 +12,10 @@ test "distances match a full scan across many renumberings" (seed: u32, variety:
   keys = List.filled_by(1200, _ => rng.below(1 + rng.below(1 + Int(variety))))
   for at, key in keys { expect recency.touch(key) == scanned_distance(keys, at) }
 }
+
+test "a forgotten key isn't counted, and is new if it returns" {
+  var recency = Recency<Int>.new()
+  for key in 1..=5 { _ = recency.touch(key) }
+  recency.retain(key => key % 2 == 1)
+  expect recency.size() == 3 and recency.touch(1) == 2 and recency.touch(2) is none
+}

@@ -1,12 +1,13 @@
 // Before sampling begins, everything has to match a full scan.
 
-import reuse { Bin, Profiler, Use }
+import reuse { Bin, Hashed, Profiler, Use }
 import ./model { scanned_distance }
 
 type FewKeys = Int where -3 <= it <= 3
 
 fn expect_full_scan(keys: [Int]) {
-  var profiler = Profiler<Int>.new(), distances = List<Int>()
+  // There's just enough room, so a profiler that began to sample early would be caught.
+  var profiler = Profiler<Int>.new(max(Set.of(keys).size, 1)), distances = List<Int>()
   for at, key in keys {
     if scanned_distance(keys, at) is some(distance) {
       expect profiler.record(key) == :repeat(distance)
@@ -17,6 +18,7 @@ fn expect_full_scan(keys: [Int]) {
   }
 
   profile = profiler.profile()
+  expect profile.is_exact()
   expect profile.first_uses == Set.of(keys).size and profile.repeats() == distances.size
   for limit in -1..=profile.first_uses {
     expect profile.repeats_within(limit) == distances.count(distance => distance <= limit)
@@ -60,4 +62,22 @@ test "a profile doesn't change with later uses, or disturb them" {
   earlier = profiler.profile()
   expect profiler.record(2) == Use.repeat(1)
   expect earlier.repeats() == 1 and profiler.profile().repeats() == 2
+}
+
+data Twin { id: Int }
+
+Twin is Hashed {
+  fn hash(self) -> u64 { 7 }
+}
+
+test "keys with the same hash are still told apart" {
+  var profiler = Profiler<Twin>.new()
+  outcomes = [1, 2, 3, 1].map(id => profiler.record(Twin { id }))
+  expect outcomes == [:first, :first, :first, :repeat(2)]
+}
+
+test "a huge limit costs nothing until keys arrive" {
+  var profiler = Profiler<Int>.new(1 << 56)
+  for key in [1, 2, 1] { profiler.record(key) }
+  expect profiler.profile().size_for(1.0) == 2
 }

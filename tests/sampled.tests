@@ -1,0 +1,74 @@
+// Once memory fills, the profiler has to keep to its limit and follow keys by their hashes alone.
+
+import random
+import reuse { Hashed, Profiler, Use }
+import ./model { scanned_distance }
+
+type SmallLimit = Int where 1 <= it <= 12
+
+test "sampling begins with the first key that doesn't fit" {
+  var profiler = Profiler<Int>.new(100)
+  for key in 0..200 { profiler.record(key % 100) }
+  expect profiler.profile().is_exact() and profiler.kept_keys() == 100
+  expect profiler.cutoff() == 1 << 56
+
+  profiler.record(100)
+  expect not profiler.profile().is_exact() and profiler.profile().one_in == 2
+  expect profiler.cutoff() == 1 << 55 and 35 <= profiler.kept_keys() <= 65
+}
+
+test "each use matches a scan of the keys under the cutoff" (max_keys: SmallLimit, seed: u32) {
+  var profiler = Profiler<Int>.new(max_keys, seed), rng = random.new(seed), keys = List<Int>()
+  for at in 0..150 {
+    key = rng.below(2 + at / 2)
+    keys.push(key)
+    (cutoff, one_in) = (profiler.cutoff(), profiler.profile().one_in)
+    sample = keys.filter(used => profiler.hash_of(used) < cutoff)
+    expected: Use = if profiler.hash_of(key) >= cutoff {
+      :skipped
+    } else if scanned_distance(sample, sample.size - 1) is some(between) {
+      :repeat(min((between + 1) * one_in - 1, at))
+    } else {
+      :first
+    }
+
+    expect profiler.follows(key) == (expected != :skipped)
+    expect profiler.record(key) == expected
+    expect profiler.cutoff() == cutoff
+      or (profiler.cutoff() < cutoff and Set.of(sample).size > max_keys)
+    expect profiler.kept_keys() == Set.of(keys).count(used => profiler.follows(used))
+    expect profiler.kept_keys() <= max_keys
+  }
+}
+
+test "the order of the uses doesn't change who is followed" (max_keys: SmallLimit, seed: u32) {
+  var forward = Profiler<Int>.new(max_keys, seed), backward = Profiler<Int>.new(max_keys, seed)
+  for key in 0..300 { forward.record(key) }
+  for key in reverse 0..600 { backward.record(key / 2) }
+  expect forward.cutoff() == backward.cutoff()
+  for key in 0..400 { expect forward.follows(key) == backward.follows(key) }
+}
+
+test "another seed follows other keys" {
+  var one = Profiler<Int>.new(50, 1), other = Profiler<Int>.new(50, 2), in_both = 0
+  for key in 0..1000 {
+    one.record(key)
+    other.record(key)
+  }
+
+  for key in 0..1000 { in_both += Int(one.follows(key) and other.follows(key)) }
+  expect one.kept_keys() > 35 and other.kept_keys() > 35 and in_both < 10
+}
+
+data Rigged { id: Int, hash_value: u64 }
+
+Rigged is Hashed {
+  fn hash(self) -> u64 { @hash_value }
+}
+
+test "keys that share a hash are dropped together" {
+  var profiler = Profiler<Rigged>.new(2)
+  for id in 0..3 { profiler.record(Rigged { id, hash_value: 7 }) }
+  expect profiler.kept_keys() == 0
+  expect profiler.record(Rigged { id: 0, hash_value: 7 }) == :skipped
+}
