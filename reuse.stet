@@ -14,10 +14,9 @@ import ./src/recency { Recency }
 import ./src/sampling { Cutoff, Scrambler }
 import ./src/tally { Tally }
 
-pub type Hash = sampling.Hash
-
 pub type Profile = profiles.Profile
 pub type Bin = profiles.Bin
+pub type Hash = sampling.Hash
 pub trait Hashed = sampling.Hashed
 
 pub type MaxKeys = Size where it >= 1

@@ -20,6 +20,31 @@ pub fn Histogram.add(edit self, distance: Size, weight: Weight) {
   @weights[slot] += weight
 }
 
+pub fn Histogram.total(self) -> Weight { @weights.sum() }
+
+// Changes the total and keeps the shape. It rounds the running total and not each weight, so that
+// the errors don't add up. An empty histogram stays empty.
+pub fn Histogram.scale_to(edit self, new_total: Size) {
+  old_total = @total()
+  if old_total == 0 { return }
+  var old_so_far: Weight = 0, new_so_far: Weight = 0
+  for edit weight in @weights {
+    old_so_far += weight
+    weight = old_so_far * new_total / old_total - new_so_far
+    new_so_far += weight
+  }
+}
+
+// Takes this much weight away, starting from the shortest distance.
+pub fn Histogram.remove_shortest(edit self, amount: Weight) {
+  var left = amount
+  for edit weight in @weights {
+    removed = min(weight, left)
+    weight -= removed
+    left -= removed
+  }
+}
+
 // Returns a bin for each slot that isn't empty.
 pub fn Histogram.bins(self) -> List<Bin> {
   claim is_ascending(result)

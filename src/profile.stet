@@ -40,6 +40,9 @@ pub fn Profile.repeats(self) -> Size {
   @totals[@bins.size]
 }
 
+// Returns how many uses were recorded, which is exact even when keys are sampled.
+pub fn Profile.uses(self) -> Size { @first_uses + @repeats() }
+
 // Returns how many repeats had at most `distance` other keys since their key's previous use.
 pub fn Profile.repeats_within(self, distance: Int) -> Size {
   claim result == @bins.sum(bin => if bin.distance <= distance { bin.repeats } else { 0 })

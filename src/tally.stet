@@ -5,35 +5,82 @@ import ./profile as profiles
 import ./profile { Profile }
 import ./sampling { OneIn }
 
-// `uses` is exact. The rest count each followed use as the `one_in` uses that it stood for when it
-// was made, so nothing has to be rescaled when the cutoff is lowered.
-pub type Tally { pub readonly uses: Size = 0, first_uses: Weight = 0, repeats: Histogram }
+// How far the scaled counts may stray from the true number of uses, in standard errors, and still
+// be put down to chance.
+const tolerated_errors = 3.0
 
-pub fn Tally.new(exact_below: Size) -> Tally { Tally { repeats: Histogram.new(exact_below) } }
+pub type Tally {
+  // Each use is in exactly one of these counts.
+  skipped: Size = 0,
+  seen_first_uses: Size = 0,
+  seen_repeats: Size = 0,
+  // These count a followed use as the `one_in` uses that it stood for when it was made, so nothing
+  // has to be rescaled when the cutoff is lowered.
+  scaled_first_uses: Weight = 0,
+  scaled_repeats: Histogram,
+}
 
-pub fn Tally.add_skipped(edit self) { @uses += 1 }
+pub fn Tally.new(exact_below: Size) -> Tally {
+  Tally { scaled_repeats: Histogram.new(exact_below) }
+}
+
+pub fn Tally.uses(self) -> Size { @skipped + @seen_first_uses + @seen_repeats }
+
+pub fn Tally.add_skipped(edit self) { @skipped += 1 }
 
 pub fn Tally.add_first_use(edit self, one_in: OneIn) {
-  @uses += 1
-  @first_uses += one_in
+  @seen_first_uses += 1
+  @scaled_first_uses += one_in
 }
 
 // Adds a repeat that had `followed_between` followed keys since its last use, and returns its
 // distance among all the keys.
 pub fn Tally.add_repeat(edit self, followed_between: Size, one_in: OneIn) -> Size {
-  claim if one_in == 1 and followed_between <= old @uses { result == followed_between }
+  claim if one_in == 1 and followed_between <= (old self).uses() { result == followed_between }
 
   // The key itself is scaled up too. Otherwise a hundred busy keys, of which one is followed, would
   // seem to need room for just one.
-  scaled = i128(followed_between + 1) * one_in - 1
-
-  // However unlucky the sample, no more keys can have come between than there have been uses.
-  distance = Size(min(scaled, @uses))
-  @uses += 1
-  @repeats.add(distance, one_in)
+  distance = @possible_distance(i128(followed_between + 1) * one_in - 1)
+  @seen_repeats += 1
+  @scaled_repeats.add(distance, one_in)
   distance
 }
 
+// However unlucky the sample, no more keys can have come between than there have been uses.
+fn Tally.possible_distance(self, scaled: i128) -> Size { Size(min(scaled, @uses())) }
+
+// A sample's scaled counts seldom add up to the true number of uses, so they're corrected until
+// they do.
 pub fn Tally.profile(self, one_in: OneIn) -> Profile {
-  profiles.of_bins(one_in, Size(@first_uses), @repeats.bins())
+  if one_in == 1 {
+    return profiles.of_bins(1, @seen_first_uses, @scaled_repeats.bins())
+  }
+
+  var histogram = copy @scaled_repeats
+  scaled_repeats = histogram.total()
+  scaled_uses = @scaled_first_uses + scaled_repeats
+  if @is_within_chance(scaled_uses, one_in) {
+    // The sample has a few keys too many or too few, which leaves the histogram's shape right.
+    histogram.scale_to(@possible_repeats(@uses() * scaled_repeats / scaled_uses))
+  } else {
+    // It has too many or too few of the busiest keys. Those return soonest, so the difference is
+    // made up at the shortest distances, as in Waldspurger and others' "Efficient MRC Construction
+    // with SHARDS". The first uses can still be trusted, since a busy key has only one.
+    surplus = scaled_repeats - @possible_repeats(@uses() - @scaled_first_uses)
+    if surplus > 0 { histogram.remove_shortest(surplus) }
+    if surplus < 0 { histogram.add(@possible_distance(one_in - 1), -surplus) }
+  }
+
+  profiles.of_bins(one_in, Size(@uses() - histogram.total()), histogram.bins())
+}
+
+// Says whether a sample could be this far out even if all the keys were equally busy.
+fn Tally.is_within_chance(self, scaled_uses: Weight, one_in: OneIn) -> Bool {
+  standard_error = F64(@uses()) * (F64(one_in - 1) / F64(@scaled_first_uses)).sqrt()
+  F64(scaled_uses - @uses()).abs() <= tolerated_errors * standard_error
+}
+
+// Only the skipped uses are in doubt, so no estimate may contradict what was seen of the others.
+fn Tally.possible_repeats(self, estimate: i128) -> Size {
+  Size(estimate.clamp(@seen_repeats, @seen_repeats + @skipped))
 }

@@ -2,6 +2,7 @@
 
 import random
 import reuse { Hashed, Profiler, Use }
+import splitmix
 import ./model { scanned_distance }
 
 type SmallLimit = Int where 1 <= it <= 12
@@ -41,6 +42,22 @@ test "each use matches a scan of the keys under the cutoff" (max_keys: SmallLimi
   }
 }
 
+test "a profile accounts for every use, however small the sample" (
+  max_keys: SmallLimit,
+  seed: u32,
+  keys: List<u8>,
+) {
+  var profiler = Profiler<u8>.new(max_keys, seed), outcomes = List<Use>()
+  for key in keys + keys.reversed() {
+    outcomes.push(profiler.record(key))
+    profile = profiler.profile()
+    expect profile.uses() == outcomes.size
+    expect profile.first_uses >= outcomes.count(outcome => outcome is :first)
+    expect profile.repeats() >= outcomes.count(outcome => outcome is :repeat(_))
+    expect profile.bins.all(bin => bin.repeats > 0 and bin.distance <= outcomes.size)
+  }
+}
+
 test "the order of the uses doesn't change who is followed" (max_keys: SmallLimit, seed: u32) {
   var forward = Profiler<Int>.new(max_keys, seed), backward = Profiler<Int>.new(max_keys, seed)
   for key in 0..300 { forward.record(key) }
@@ -71,4 +88,15 @@ test "keys that share a hash are dropped together" {
   for id in 0..3 { profiler.record(Rigged { id, hash_value: 7 }) }
   expect profiler.kept_keys() == 0
   expect profiler.record(Rigged { id: 0, hash_value: 7 }) == :skipped
+}
+
+test "keys that are chosen to have the lowest hash can't overflow a count" {
+  lowest = splitmix.mix(splitmix.increment)
+  var profiler = Profiler<Rigged>.new(2)
+  expect profiler.hash_of(Rigged { id: 0, hash_value: lowest }) == 0
+
+  // The cutoff has to drop to nothing, since no other would part these.
+  for id in [0, 1, 0, 2, 0] { profiler.record(Rigged { id, hash_value: lowest }) }
+  expect profiler.cutoff() == 0 and profiler.kept_keys() == 0
+  expect profiler.profile().uses() == 5 and profiler.profile().first_uses >= 3
 }

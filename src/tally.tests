@@ -1,0 +1,36 @@
+test "a sample that's scaled past the range of an Int still gives a profile" {
+  one_in = 1 << 56
+  var tally = Tally.new(10)
+  tally.add_first_use(one_in)
+  for _ in 0..1000 { _ = tally.add_repeat(9, one_in) }
+  profile = tally.profile(one_in)
+  expect profile.first_uses == 1 and profile.repeats_within(1001) == 1000
+}
+
+// Four hundred first uses were followed, at one in ten, and then a hundred repeats at a distance of
+// 49 and a hundred at 99. They stand for 6000 uses.
+fn tally_with_uses(uses: Int) -> Tally {
+  var tally = Tally.new(1000)
+  for _ in 0..uses - 600 { tally.add_skipped() }
+  for _ in 0..400 { tally.add_first_use(10) }
+  for at in 0..200 {
+    _ = tally.add_repeat(if at < 100 { 4 } else { 9 }, 10)
+  }
+
+  tally
+}
+
+fn bins_with_uses(uses: Int) -> List<(Int, Int)> {
+  tally_with_uses(uses).profile(10).bins.map(bin => (bin.distance, bin.repeats))
+}
+
+// Three standard errors are 14.2% of the true number of uses, so chance explains 5253 to 6995.
+test bins_with_uses {
+  6000 => [(49, 1000), (99, 1000)]
+  6990 => [(49, 1165), (99, 1165)]
+  5256 => [(49, 876), (99, 876)]
+  7000 => [(9, 1000), (49, 1000), (99, 1000)]
+  5250 => [(49, 250), (99, 1000)]
+  4500 => [(99, 500)]
+  1000 => [(99, 200)]
+}

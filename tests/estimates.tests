@@ -1,0 +1,66 @@
+// A sample of a thousand keys has to give nearly the answers that following all of them does.
+
+import random
+import reuse { Profile, Profiler }
+
+const sample_size = 1000
+
+fn profile_of(keys: [Int], max_keys: Size, seed: u64) -> Profile {
+  var profiler = Profiler<Int>.new(max_keys, seed)
+  for key in keys { profiler.record(key) }
+  profiler.profile()
+}
+
+fn share(profile: Profile, distance: Int) -> F64 {
+  profile.share_within(distance) else panic("these keys have repeats")
+}
+
+// With 1000 keys, the standard error of a scaled count or distance is about 3%.
+fn is_near(estimate: Int, truth: Int) -> Bool { (estimate - truth).abs() <= truth / 10 }
+
+fn expect_close_to_exact(keys: [Int]) {
+  exact = profile_of(keys, keys.size, 0)
+  for seed in 0..4 {
+    sampled = profile_of(keys, sample_size, u64(seed))
+    expect exact.is_exact() and sampled.one_in >= 8
+    expect sampled.uses() == keys.size and is_near(sampled.first_uses, exact.first_uses)
+    for distance in [500, 1000, 2000, 4000, 8000, 16_000] {
+      expect (share(sampled, distance) - share(exact, distance)).abs() <= 0.06
+    }
+  }
+}
+
+test "keys that are all as likely" {
+  var rng = random.new(1)
+  expect_close_to_exact(List.filled_by(100_000, _ => rng.below(12_000)))
+}
+
+test "a few keys that have most of the uses" {
+  var rng = random.new(1)
+  expect_close_to_exact(List.filled_by(100_000, _ => rng.below(1 << rng.between(0, 15))))
+}
+
+test "a loop over too many keys returns at its length" {
+  profile = profile_of(List.filled_by(100_000, at => at % 20_000), sample_size, each(0, 1, 2))
+  expect share(profile, 18_000) == 0.0 and share(profile, 22_000) == 1.0
+  expect is_near(profile.first_uses, 20_000)
+}
+
+test "one busy key is noticed whether or not it's followed" {
+  keys = List.filled_by(60_000, at => if at % 2 == 0 { -1 } else { at })
+  profile = profile_of(keys, sample_size, u64(each(0..6)))
+  expect is_near(profile.repeats(), 30_000) and share(profile, 200) >= 0.99
+}
+
+test "keys that never return show no repeats" {
+  profile = profile_of(List.filled_by(50_000, at => at), sample_size, u64(each(0..6)))
+  expect profile.first_uses == 50_000 and profile.share_within(50_000) is none
+}
+
+test "rare repeats aren't swamped by the error in the first uses" {
+  keys = List.filled_by(50_000, at => if at % 20 == 19 and at > 5010 { at - 5010 } else { at })
+  profile = profile_of(keys, sample_size, u64(each(0..6)))
+
+  // About 100 followed keys come between, so a distance has a standard error of 500.
+  expect share(profile, 5010 - 3 * 500) == 0.0 and share(profile, 5010 + 3 * 500) == 1.0
+}
