@@ -1,5 +1,7 @@
 // A histogram of distances, and the questions that a planner asks of it.
 
+const default_min_gain = 0.05
+
 // `distance` other keys came between each of these repeats and the previous use of its key.
 pub data Bin { distance: Size, repeats: Size }
 
@@ -73,4 +75,48 @@ pub fn Profile.size_for(self, share: F64) -> Size? {
   if bins_needed == 0 { 0 } else { @bins[bins_needed - 1].distance + 1 }
 }
 
-fn Profile.share_of(self, repeats: Size) -> F64 { F64(repeats) / F64(@repeats()) }
+// Returns the sizes where more room stops helping much, from the smallest. At each, the last
+// doubling of the room served at least `min_gain` more of the repeats, and the next one wouldn't.
+// What a smaller knee already serves doesn't count toward a larger one.
+pub fn Profile.knees(self, min_gain: F64 = default_min_gain) -> List<Size> {
+  require 0.0 < min_gain <= 1.0
+
+  claim every size in result { @gain(size / 2, size) >= min_gain }
+  claim every size in result { @gain(size, 2 * size) < min_gain }
+
+  var knees = List<Size>()
+
+  // The share only rises at a bin, so no size in between can be the first to qualify.
+  for at, bin in @bins {
+    invariant every knee in knees { at > 0 and 0 < knee <= @bins[at - 1].distance + 1 }
+    invariant every knee in knees { @gain(knee / 2, knee) >= min_gain }
+
+    size = bin.distance + 1
+    smaller = max(size / 2, knees.last() else 0)
+    if @gain(smaller, size) >= min_gain and @gain(size, 2 * size) < min_gain {
+      spec served = @repeats_within(size - 1)
+      prove @repeats_within(size / 2 - 1) <= @repeats_within(smaller - 1) <= served <= @repeats()
+      proof share_rises(
+        served - @repeats_within(smaller - 1),
+        served - @repeats_within(size / 2 - 1),
+        @repeats(),
+      )
+      knees.push(size)
+    }
+  }
+
+  knees
+}
+
+// Returns the share of the repeats that are served by the larger size and not by the smaller.
+fn Profile.gain(self, smaller: Int, larger: Int) -> F64 {
+  @share_of(@repeats_within(larger - 1) - @repeats_within(smaller - 1))
+}
+
+fn Profile.share_of(self, repeats: Int) -> F64 { F64(repeats) / F64(@repeats()) }
+
+proof fn share_rises(less: Int, more: Int, total: Int) {
+  require 0 <= less <= more <= total <= 1 << 56, total > 0
+
+  claim F64(less) / F64(total) <= F64(more) / F64(total)
+}

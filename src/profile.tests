@@ -1,4 +1,6 @@
-fn profile_of(counts: [(Size, Size)]) -> Profile {
+import ../tests/model { scanned_knees }
+
+fn profile_of(counts: [(Int, Int)]) -> Profile {
   of_bins(1, 0, counts.map(((distance, repeats)) => Bin { distance, repeats }))
 }
 
@@ -41,4 +43,34 @@ test "the size for a share serves it, and one less doesn't" (steps: List<(u8, u8
   if size > 0 {
     expect profile.share_served(size - 1) is some(less) and less < share
   }
+}
+
+fn knees_of(counts: [(Int, Int)]) -> List<Size> { profile_of(counts).knees() }
+
+test knees_of {
+  []                          => []
+  [(0, 7)]                    => [1]
+  [(9, 50), (999, 50)]        => [10, 1000]
+  [(9, 50), (19, 50)]         => [20]
+  [(9, 50), (20, 50)]         => [10, 21]
+  [(9, 95), (999, 5)]         => [10, 1000]
+  [(9, 96), (999, 4)]         => [10]
+  [(9, 96), (10, 2), (11, 2)] => [10]
+}
+
+test "a curve on which no doubling helps much has no knee" {
+  // Each size that's a power of two serves another 4%.
+  profile = profile_of(List.filled_by(25, power => ((1 << power) - 1, 1)))
+  expect profile.knees().is_empty() and profile.knees(0.04) == [1 << 24]
+}
+
+type Percent = Int where 1 <= it <= 100
+
+test "knees match a search of every size" (drawn: List<(u8, u8)>, percent: Percent) {
+  distances = drawn.map(((distance, shift)) => Int(distance) >> (shift % 6))
+  counts = Set.of(distances)
+    .keys()
+    .sorted()
+    .map(distance => (distance, distances.count(other => other == distance)))
+  expect profile_of(counts).knees(F64(percent) / 100.0) == scanned_knees(distances, percent)
 }

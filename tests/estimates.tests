@@ -64,3 +64,13 @@ test "rare repeats aren't swamped by the error in the first uses" {
   // About 100 followed keys come between, so a distance has a standard error of 500.
   expect share(profile, 5010 - 3 * 500) == 0.0 and share(profile, 5010 + 3 * 500) == 1.0
 }
+
+test "a loop inside a larger one has a knee for each" {
+  keys =
+    List.filled_by(120_000, at => if at % 2 == 0 { -1 - at / 2 % 1500 } else { at / 2 % 15_000 })
+  expect profile_of(keys, keys.size, 0).knees() == [3000, 16_500]
+
+  // About 170 followed keys fit in the first knee, so its standard error is 8%.
+  knees = profile_of(keys, sample_size, u64(each(0..4))).knees()
+  expect knees.size == 2 and 2250 <= knees[0] <= 3750 and is_near(knees[1], 16_500)
+}

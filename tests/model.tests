@@ -11,3 +11,19 @@ pub fn scanned_distance(keys: [Int], at: Int) -> Int? {
 
   none
 }
+
+// Tries every size in turn, for repeats at these distances. A gain has to reach `percent`.
+pub fn scanned_knees(distances: [Int], percent: Int) -> List<Int> {
+  var knees = List<Int>(), previous = 0
+  if distances.is_empty() { return knees }
+  for size in 1..=2 * (distances.max() else 0) + 2 {
+    gained = distances.count(distance => size / 2 <= distance < size and distance >= previous)
+    to_gain = distances.count(distance => size <= distance < 2 * size)
+    if to_gain * 100 < percent * distances.size <= gained * 100 {
+      knees.push(size)
+      previous = size
+    }
+  }
+
+  knees
+}
