@@ -4,8 +4,8 @@
 import ./timeline { Timeline }
 
 // Renumbering visits every key, so this many uses for each key go by before it's needed again. A
-// spare position costs two bits.
-const spare_positions_per_key = 16
+// spare position costs about two bits.
+const spare_positions_per_key = 8
 
 // Each key occupies one position on the timeline, which is that of its latest use.
 pub type Recency<K: Key + Copy + Owned> { positions: Map<K, Size>, timeline: Timeline }
@@ -21,8 +21,9 @@ pub fn Recency.touch(edit self, key: K) -> Size? {
   latest = @timeline.occupy()
   previous = replace(edit @positions.get_or_insert(key, latest), latest)
   if previous == latest { return none }
+  older = @timeline.occupied_before(previous)
   @timeline.vacate(previous)
-  @positions.size - 1 - @timeline.occupied_before(previous)
+  @positions.size - 1 - older
 }
 
 // Forgets the keys that `keep` rejects. They no longer count toward any distance.

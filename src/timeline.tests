@@ -23,3 +23,12 @@ test "its counts match a row of flags, in whatever order it's vacated" (seed: u3
     expect timeline.occupied_before(asked) == is_occupied[..asked].count(flag => flag)
   }
 }
+
+test "counts carry through every level of a deep tree" {
+  size = each(64, 65, 512, 513, 4096, 4097, 40_000)
+  var timeline = Timeline.new(size, 0)
+  for position in 0..size by 3 { timeline.vacate(position) }
+  for position in 0..size {
+    expect timeline.occupied_before(position) == position - position.ceil_div(3)
+  }
+}
