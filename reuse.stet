@@ -34,10 +34,17 @@ pub type Profiler<K: Key + Copy + Owned + Hashed> {
   recency: Recency<K>,
   tally: Tally,
 }
+  claim @recency.size() <= @max_keys
+  claim every key: K {
+    if @recency.has(key) { @current_cutoff.admits(@scrambler.scramble(key.hash())) }
+  }
 
 // Returns a profiler that's exact for up to `max_keys` different keys, and never keeps more. Memory
 // is only taken as keys arrive. Each seed chooses another sample.
 pub fn Profiler.new(max_keys: MaxKeys = default_max_keys, seed: u64 = 0) -> Profiler<K> {
+  claim result.max_keys == max_keys and result.kept_keys() == 0
+  claim every key: K { result.follows(key) and not result.keeps(key) }
+
   Profiler {
     max_keys,
     scrambler: Scrambler.new(seed),
@@ -49,6 +56,20 @@ pub fn Profiler.new(max_keys: MaxKeys = default_max_keys, seed: u64 = 0) -> Prof
 
 // Records one use of a key.
 pub fn Profiler.record(edit self, key: K) -> ignorable Use {
+  claim (result is :skipped) == not (old self).follows(key)
+  claim (result is :repeat(_)) == (old self).keeps(key)
+  claim every other: K {
+    @keeps(other) == (@follows(other) and (other == key or (old self).keeps(other)))
+  }
+
+  claim every other: K { @hash_of(other) == (old self).hash_of(other) }
+  claim @kept_keys() <= (old self).kept_keys() + 1
+  claim @max_keys == old @max_keys and @cutoff() <= (old self).cutoff()
+
+  // The cutoff only moves for a new key that doesn't fit.
+  claim @cutoff() == (old self).cutoff()
+    or (result is :first and (old self).kept_keys() == @max_keys)
+
   if not @follows(key) {
     @tally.add_skipped()
     return :skipped
@@ -59,6 +80,8 @@ pub fn Profiler.record(edit self, key: K) -> ignorable Use {
 
   @tally.add_first_use(one_in)
   while @recency.size() > @max_keys {
+    decreases 2 * sampling.hash_count - @current_cutoff.one_in
+
     @current_cutoff.lower()
     @recency.retain(kept => @current_cutoff.admits(@scrambler.scramble(kept.hash())))
   }
@@ -70,7 +93,11 @@ pub fn Profiler.record(edit self, key: K) -> ignorable Use {
 pub fn Profiler.profile(self) -> Profile { @tally.profile(@current_cutoff.one_in) }
 
 // Says whether a use of this key would be looked at now.
-pub fn Profiler.follows(self, key: K) -> Bool { @current_cutoff.admits(@hash_of(key)) }
+pub fn Profiler.follows(self, key: K) -> Bool {
+  claim result == (@hash_of(key) < @cutoff())
+
+  @current_cutoff.admits(@hash_of(key))
+}
 
 // Returns the hash that's compared with the cutoff, which depends only on the key and the seed.
 pub fn Profiler.hash_of(self, key: K) -> Hash { @scrambler.scramble(key.hash()) }
@@ -79,4 +106,11 @@ pub fn Profiler.hash_of(self, key: K) -> Hash { @scrambler.scramble(key.hash()) 
 pub fn Profiler.cutoff(self) -> Size { @current_cutoff.limit }
 
 // Returns how many keys are being kept.
-pub fn Profiler.kept_keys(self) -> Size { @recency.size() }
+pub fn Profiler.kept_keys(self) -> Size {
+  claim result <= @max_keys
+
+  @recency.size()
+}
+
+// Whether the profiler remembers this key.
+pub spec fn Profiler.keeps(self, key: K) -> Bool { @recency.has(key) }

@@ -110,10 +110,30 @@ pub fn Profile.knees(self, min_gain: F64 = default_min_gain) -> List<Size> {
 
 // Returns the share of the repeats that are served by the larger size and not by the smaller.
 fn Profile.gain(self, smaller: Int, larger: Int) -> F64 {
+  spec gained = @bins.sum(bin => if smaller <= bin.distance < larger { bin.repeats } else { 0 })
+
+  claim if 0 <= smaller <= larger and @repeats() > 0 { result == F64(gained) / F64(@repeats()) }
+
+  prove if 0 <= smaller <= larger {
+    gained == @repeats_within(larger - 1) - @repeats_within(smaller - 1)
+  }
+
   @share_of(@repeats_within(larger - 1) - @repeats_within(smaller - 1))
 }
 
 fn Profile.share_of(self, repeats: Int) -> F64 { F64(repeats) / F64(@repeats()) }
+
+pub proof fn share_never_falls(profile: Profile, near: Int, far: Int) {
+  require near <= far
+
+  claim if profile.share_within(near) is some(less) {
+    profile.share_within(far) is some(more) and less <= more
+  }
+
+  if profile.repeats() > 0 {
+    share_rises(profile.repeats_within(near), profile.repeats_within(far), profile.repeats())
+  }
+}
 
 proof fn share_rises(less: Int, more: Int, total: Int) {
   require 0 <= less <= more <= total <= 1 << 56, total > 0
