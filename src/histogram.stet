@@ -22,17 +22,44 @@ pub fn Histogram.add(edit self, distance: Size, weight: Weight) {
 
 pub fn Histogram.total(self) -> Weight { @weights.sum() }
 
+pub fn Histogram.scale_to(edit self, new_total: Size) { scale(edit @weights, new_total) }
+
 // Changes the total and keeps the shape. It rounds the running total and not each weight, so that
-// the errors don't add up. An empty histogram stays empty.
-pub fn Histogram.scale_to(edit self, new_total: Size) {
-  old_total = @total()
+// the errors don't add up. If all the weights are 0, they stay so.
+fn scale(edit weights: [Weight], new_total: Weight) {
+  old_total = weights.sum()
   if old_total == 0 { return }
   var old_so_far: Weight = 0, new_so_far: Weight = 0
-  for edit weight in @weights {
+  for edit weight in weights {
     old_so_far += weight
     weight = old_so_far * new_total / old_total - new_so_far
     new_so_far += weight
   }
+}
+
+// The first `slots` slots, which hold the repeats that are served by `size`.
+pub data Head { slots: Size, size: Int, weight: Weight }
+
+// Returns the head with the most weight for the root of its size, or none if there's no weight. The
+// fewer keys that a weight rests on, the more it depends on which of them are in the sample. Sizes
+// under `min_size` count as that.
+pub fn Histogram.least_certain_head(self, min_size: Int) -> Head? {
+  var best: Head? = none, best_score = 0.0, total: Weight = 0
+  for slot, weight in @weights {
+    total += weight
+    size = max(@longest_in(slot) + 1, min_size)
+    score = F64(total) / F64(size).sqrt()
+    if score > best_score {
+      (best, best_score) = (Head { slots: slot + 1, size, weight: total }, score)
+    }
+  }
+
+  best
+}
+
+// Shares this much more weight among the head's slots, in proportion to what they have.
+pub fn Histogram.grow(edit self, head: Head, amount: Weight) {
+  scale(edit @weights[..head.slots], head.weight + amount)
 }
 
 // Takes this much weight away, starting from the shortest distance.

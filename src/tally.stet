@@ -59,7 +59,7 @@ pub fn Tally.profile(self, one_in: OneIn) -> Profile {
   var histogram = copy @scaled_repeats
   scaled_repeats = histogram.total()
   scaled_uses = @scaled_first_uses + scaled_repeats
-  if @is_within_chance(scaled_uses, one_in) {
+  if F64(scaled_uses - @uses()).abs() <= chance_margin(@uses(), @scaled_first_uses, one_in) {
     // The sample has a few keys too many or too few, which leaves the histogram's shape right.
     histogram.scale_to(@possible_repeats(@uses() * scaled_repeats / scaled_uses))
   } else {
@@ -68,16 +68,36 @@ pub fn Tally.profile(self, one_in: OneIn) -> Profile {
     // with SHARDS". The first uses can still be trusted, since a busy key has only one.
     surplus = scaled_repeats - @possible_repeats(@uses() - @scaled_first_uses)
     if surplus > 0 { histogram.remove_shortest(surplus) }
-    if surplus < 0 { histogram.add(@possible_distance(one_in - 1), -surplus) }
+    if surplus < 0 { @add_missing(edit histogram, -surplus, one_in) }
   }
 
   profiles.of_bins(one_in, Size(@uses() - histogram.total()), histogram.bins())
 }
 
-// Says whether a sample could be this far out even if all the keys were equally busy.
-fn Tally.is_within_chance(self, scaled_uses: Weight, one_in: OneIn) -> Bool {
-  standard_error = F64(@uses()) * (F64(one_in - 1) / F64(@scaled_first_uses)).sqrt()
-  F64(scaled_uses - @uses()).abs() <= tolerated_errors * standard_error
+// Repeats that are missing belong first to busy keys like those in the sample, as far as chance
+// could have left those out. Heaping them all on one distance would show a knee that isn't there.
+// Any others belong to keys so few that none was followed.
+fn Tally.add_missing(self, edit histogram: Histogram, missing: Weight, one_in: OneIn) {
+  var left = missing
+  if histogram.least_certain_head(one_in) is some(head) {
+    by_chance = chance_margin(head.weight, head.size, one_in)
+    added = if F64(left) <= by_chance {
+      left
+    } else {
+      i128(by_chance.to_int() else panic("it's less than `left`"))
+    }
+
+    histogram.grow(head, added)
+    left -= added
+  }
+
+  histogram.add(@possible_distance(one_in - 1), left)
+}
+
+// Returns how far out a sample's count of these uses could be by chance, if they're shared evenly
+// among this many keys.
+fn chance_margin(uses: Weight, keys: Weight, one_in: OneIn) -> F64 {
+  tolerated_errors * F64(uses) * (F64(one_in - 1) / F64(keys)).sqrt()
 }
 
 // Only the skipped uses are in doubt, so no estimate may contradict what was seen of the others.

@@ -24,12 +24,14 @@ fn bins_with_uses(uses: Int) -> List<(Int, Int)> {
   tally_with_uses(uses).profile(10).bins.map(bin => (bin.distance, bin.repeats))
 }
 
-// Three standard errors are 14.2% of the true number of uses, so chance explains 5253 to 6995.
+// Three standard errors are 14.2% of the true number of uses, so chance explains 5253 to 6995. Past
+// that, it explains up to 1800 missing repeats at the distances that were seen.
 test bins_with_uses {
   6000 => [(49, 1000), (99, 1000)]
   6990 => [(49, 1165), (99, 1165)]
   5256 => [(49, 876), (99, 876)]
-  7000 => [(9, 1000), (49, 1000), (99, 1000)]
+  7000 => [(49, 1500), (99, 1500)]
+  9000 => [(9, 1200), (49, 1900), (99, 1900)]
   5250 => [(49, 250), (99, 1000)]
   4500 => [(99, 500)]
   1000 => [(99, 200)]

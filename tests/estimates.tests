@@ -74,3 +74,13 @@ test "a loop inside a larger one has a knee for each" {
   knees = profile_of(keys, sample_size, u64(each(0..4))).knees()
   expect knees.size == 2 and 2250 <= knees[0] <= 3750 and is_near(knees[1], 16_500)
 }
+
+test "a sample that's short of busy keys doesn't invent a tiny knee" {
+  var rng = random.new(1)
+  keys =
+    List.filled_by(40_000, _ => if rng.chance(0.7) { -1 - rng.below(200) } else { rng.below(5000) })
+  for seed in 0..20 {
+    knees = profile_of(keys, sample_size, u64(seed)).knees()
+    expect knees.first() is some(smallest) and smallest >= 100
+  }
+}
