@@ -16,3 +16,16 @@
 5. However many keys I put in, no more are kept than I allowed, and sampling doesn't begin while they
    all fit.
 6. I'm never told to stop at a size where twice the room would still help much.
+
+## Other rules
+- The rate is always one key in a whole number. It goes from 1 to 9 by ones, and then rises by about an
+  eighth each time, so the sample is often smaller than `max_keys`, and at first only half of it.
+- Keys that have the same hash are followed or dropped together.
+- A sampled repeat with `n` followed keys in between is given the distance `(n + 1) * one_in - 1`, but
+  never more than the number of uses before it.
+- A profile's bins round a distance of `max_keys` or more up, by under 0.4%.
+- A sampled profile is corrected to agree with the true number of uses, so its bins aren't just the sum
+  of what `record` returned, and a later profile may have fewer repeats in a bin than an earlier one.
+- For a knee, the last doubling is from half its size, rounded down, or from the previous knee if that's
+  larger.
+- The same keys, limit and seed always give the same profile.
