@@ -12,7 +12,6 @@ pub fn record_after(earlier: [Int], key: Int, max_keys: MaxKeys, seed: u64) -> U
   var profiler = Profiler<Int>.new(max_keys, seed)
   for at, used in earlier {
     invariant profiler.keeps(key) == (profiler.follows(key) and earlier[..at].has(key))
-    invariant profiler.max_keys == max_keys
     invariant if at <= max_keys { profiler.follows(key) and profiler.kept_keys() <= at }
 
     profiler.record(used)
