@@ -79,14 +79,45 @@ pub fn Profiler.record(edit self, key: K) -> ignorable Use {
   if @recency.touch(key) is some(between) { return :repeat(@tally.add_repeat(between, one_in)) }
 
   @tally.add_first_use(one_in)
-  while @recency.size() > @max_keys {
-    decreases 2 * sampling.hash_count - @current_cutoff.one_in
-
-    @current_cutoff.lower()
-    @recency.retain(kept => @current_cutoff.admits(@scrambler.scramble(kept.hash())))
+  if @recency.size() > @max_keys {
+    thin(edit @recency, edit @current_cutoff, @scrambler, @max_keys)
   }
 
   :first
+}
+
+// Lowers the cutoff, and drops the keys that it leaves out, until the rest fit.
+fn thin<K: Key + Copy + Owned + Hashed>(
+  edit recency: Recency<K>,
+  edit cutoff: Cutoff,
+  scrambler: Scrambler,
+  max_keys: MaxKeys,
+) {
+  proved require recency.size() > max_keys
+
+  claim recency.size() <= max_keys and cutoff.limit <= (old cutoff).limit
+  claim every key: K {
+    recency.has(key) == ((old recency).has(key) and cutoff.admits(scrambler.scramble(key.hash())))
+  }
+
+  loop {
+    invariant cutoff.limit <= (old cutoff).limit
+    invariant every key: K {
+      if recency.has(key) { (old recency).has(key) }
+    }
+
+    invariant every key: K {
+      if (old recency).has(key) and cutoff.admits(scrambler.scramble(key.hash())) {
+        recency.has(key)
+      }
+    }
+
+    decreases 2 * sampling.hash_count - cutoff.one_in
+
+    cutoff.lower()
+    recency.retain(kept => cutoff.admits(scrambler.scramble(kept.hash())))
+    if recency.size() <= max_keys { return }
+  }
 }
 
 // Sums up the uses so far. It changes nothing, so recording can carry on afterward.
