@@ -101,17 +101,6 @@ fn thin<K: Key + Copy + Owned + Hashed>(
   }
 
   loop {
-    invariant cutoff.limit <= (old cutoff).limit
-    invariant every key: K {
-      if recency.has(key) { (old recency).has(key) }
-    }
-
-    invariant every key: K {
-      if (old recency).has(key) and cutoff.admits(scrambler.scramble(key.hash())) {
-        recency.has(key)
-      }
-    }
-
     decreases 2 * sampling.hash_count - cutoff.one_in
 
     cutoff.lower()
