@@ -1,6 +1,8 @@
 import ../tests/model { scanned_knees }
 
 fn profile_of(counts: [(Int, Int)]) -> Profile {
+  require every at in 1..counts.size { counts[at - 1].0 < counts[at].0 }
+
   of_bins(1, 0, counts.map(((distance, repeats)) => Bin { distance, repeats }))
 }
 
