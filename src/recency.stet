@@ -9,6 +9,11 @@ const spare_positions_per_key = 8
 
 // Each key occupies one position on the timeline, which is that of its latest use.
 pub type Recency<K: Key + Copy + Owned> { positions: Map<K, Size>, timeline: Timeline }
+  claim every _, position in @positions { @timeline.is_occupied(position) }
+  claim every key, position in @positions {
+    every other, place in @positions { (key == other) == (position == place) }
+  }
+  claim @positions.size + @timeline.gaps.size == @timeline.next
 
 pub fn Recency.new() -> Recency<K> {
   claim result.size() == 0 and every key: K { not result.has(key) }
@@ -42,6 +47,15 @@ pub fn Recency.retain(edit self, keep: pure fn(K) -> Bool) {
   claim every key: K { @has(key) == ((old self).has(key) and keep(key)) }
 
   for key, position in @positions {
+    invariant @timeline.next == (old @timeline).next
+    invariant every other, place in @positions {
+      @timeline.is_occupied(place) == (_rest.has(other) or keep(other))
+    }
+
+    invariant @timeline.gaps.size
+        + @positions.entry_list().count(entry => _rest.has(entry.key) or keep(entry.key))
+      == @timeline.next
+
     if not keep(key) { @timeline.vacate(position) }
   }
 
@@ -52,7 +66,24 @@ pub fn Recency.retain(edit self, keep: pure fn(K) -> Bool) {
 fn Recency.renumber(edit self) {
   claim @size() == (old self).size() and every key: K { @has(key) == (old self).has(key) }
 
+  prove @timeline.rank(@timeline.next) == @positions.size
+  prove every _, position in @positions { 0 <= @timeline.rank(position) < @positions.size } by {
+    timeline.ranks_keep_order(@timeline, position, @timeline.next)
+  }
+
+  prove every _, earlier in @positions {
+    every _, later in @positions {
+      if earlier < later { @timeline.rank(earlier) < @timeline.rank(later) }
+    }
+  } by {
+    timeline.ranks_keep_order(@timeline, earlier, later)
+  }
+
   for _, edit position in @positions { position = @timeline.occupied_before(position) }
+  prove every key, position in @positions {
+    (old @positions).get(key) is some(before) and position == @timeline.rank(before)
+  }
+
   @timeline = timeline_for(@positions.size)
 }
 
