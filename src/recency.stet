@@ -1,6 +1,9 @@
 // Remembers the order in which keys were last used, so as to say how many others came between two
 // uses of one.
 
+part proofs/recency
+
+import ./history { History }
 import ./timeline { Timeline }
 
 // Renumbering visits every key, so this many uses for each key go by before it's needed again. A
@@ -8,7 +11,16 @@ import ./timeline { Timeline }
 const spare_positions_per_key = 8
 
 // Each key occupies one position on the timeline, which is that of its latest use.
-pub type Recency<K: Key + Copy + Owned> { positions: Map<K, Size>, timeline: Timeline }
+pub type Recency<K: Key + Copy + Owned> {
+  positions: Map<K, Size>,
+  timeline: Timeline,
+  // Every use so far, apart from those of the keys that were forgotten.
+  pub readonly uses: ProofOnly<History<K>>,
+}
+  claim every key: K { @positions.has(key) == @uses.keys.has(key) }
+  claim every key, position in @positions {
+    every other, place in @positions { (place > position) == @uses.since(key).keys.has(other) }
+  }
   claim every _, position in @positions { @timeline.is_occupied(position) }
   claim every key, position in @positions {
     every other, place in @positions { (key == other) == (position == place) }
@@ -17,8 +29,9 @@ pub type Recency<K: Key + Copy + Owned> { positions: Map<K, Size>, timeline: Tim
 
 pub fn Recency.new() -> Recency<K> {
   claim result.size() == 0 and every key: K { not result.has(key) }
+  claim result.uses.keys.is_empty()
 
-  Recency { positions: Map(), timeline: timeline_for(0) }
+  Recency { positions: Map(), timeline: timeline_for(0), uses: proof_only(History {}) }
 }
 
 pub fn Recency.size(self) -> Size { @positions.size }
@@ -29,10 +42,16 @@ pub spec fn Recency.has(self, key: K) -> Bool { @positions.has(key) }
 // new.
 pub fn Recency.touch(edit self, key: K) -> Size? {
   claim (result is none) == not (old self).has(key)
+  claim if result is some(distance) { distance == (old @uses).distance_of(key) }
+  claim @uses == (old @uses).then(key)
   claim @size() == (old self).size() + Int(result is none)
   claim every other: K { @has(other) == (other == key or (old self).has(other)) }
 
   if @timeline.is_used_up() { @renumber() }
+  proof if @has(key) { rank_gives_distance(self, key) }
+  proof order_after_use(@uses, key)
+  @uses = proof_only(@uses.then(key))
+
   latest = @timeline.occupy()
   size_before = @positions.size
   previous = replace(edit @positions.get_or_insert(key, latest), latest)
@@ -45,6 +64,7 @@ pub fn Recency.touch(edit self, key: K) -> Size? {
 // Forgets the keys that `keep` rejects. They no longer count toward any distance.
 pub fn Recency.retain(edit self, keep: pure fn(K) -> Bool) {
   claim every key: K { @has(key) == ((old self).has(key) and keep(key)) }
+  claim @uses == (old @uses).only(key => @has(key))
 
   for key, position in @positions {
     invariant @timeline.next == (old @timeline).next
@@ -60,11 +80,14 @@ pub fn Recency.retain(edit self, keep: pure fn(K) -> Bool) {
   }
 
   @positions.retain((key, _) => keep(key))
+  proof order_after_retain(@uses, @positions)
+  @uses = proof_only(@uses.only(key => @positions.has(key)))
 }
 
 // Closes the gaps in the timeline, which keeps its length in proportion to the number of keys.
 fn Recency.renumber(edit self) {
   claim @size() == (old self).size() and every key: K { @has(key) == (old self).has(key) }
+  claim @uses == old @uses
 
   prove @timeline.rank(@timeline.next) == @positions.size
   prove every _, position in @positions { 0 <= @timeline.rank(position) < @positions.size } by {

@@ -93,7 +93,7 @@ proof fn word_counts_gaps(words: [u64], gaps: [Int], at: Size, place: Size) {
   }
 }
 
-proof fn rank_steps(timeline: Timeline, position: Int) {
+pub proof fn rank_steps(timeline: Timeline, position: Int) {
   require 0 <= position
   claim timeline.rank(position + 1)
     == timeline.rank(position) + Int(not timeline.gaps.has(position))
@@ -119,4 +119,21 @@ pub proof fn ranks_keep_order(timeline: Timeline, earlier: Int, later: Int) {
   rank_never_falls(timeline, 0, earlier)
   rank_steps(timeline, earlier)
   rank_never_falls(timeline, earlier + 1, later)
+}
+
+// If these are all the occupied positions, a rank is a count of them.
+pub proof fn rank_counts_positions(timeline: Timeline, positions: [Int], end: Int) {
+  require positions.size + timeline.gaps.size == timeline.next, 0 <= end <= timeline.next
+  require positions.all_distinct(position => position)
+  require every position in positions { timeline.is_occupied(position) }
+  decreases end
+  claim timeline.rank(end) == positions.count(position => position < end)
+
+  if end > 0 {
+    rank_counts_positions(timeline, positions, end - 1)
+    pigeonhole_in_range(positions + timeline.gaps, position => position, 0, timeline.next)
+    prove positions.has(end - 1) != timeline.gaps.has(end - 1)
+    one_more_gap(positions, 0, end - 1)
+    rank_steps(timeline, end - 1)
+  }
 }

@@ -1,0 +1,40 @@
+// How a scan's answers change when uses are added or left out.
+
+part of history
+
+// A list that has each key once can count the different keys in a history.
+pub proof fn count_by_members<K: Key + Copy + Owned>(uses: History<K>, members: [K]) {
+  require members.all_distinct(key => key), every key in uses.keys { members.has(key) }
+  decreases uses.keys.size
+  claim uses.key_count() == members.count(key => uses.keys.has(key))
+
+  if uses.keys.last() is some(last) {
+    earlier = uses.without_last()
+    count_by_members(earlier, members)
+    prove uses.keys == earlier.keys + [last]
+    if members.find(last) is some(at) {
+      count_differs_at(members, at, key => uses.keys.has(key), key => earlier.keys.has(key))
+    }
+  }
+}
+
+pub proof fn since_one_more<K: Key + Copy + Owned>(uses: History<K>, last: K, key: K) {
+  claim uses.then(last).since(key).keys
+    == if last == key { [] } else { uses.since(key).keys + [last] }
+  prove uses.then(last).without_last() == uses
+}
+
+pub proof fn since_only<K: Key + Copy + Owned>(uses: History<K>, key: K, keep: fn(K) -> Bool) {
+  require keep(key)
+  decreases uses.keys.size
+  claim uses.only(keep).since(key) == uses.since(key).only(keep)
+
+  if uses.keys.last() is some(last) {
+    earlier = uses.without_last()
+    since_only(earlier, key, keep)
+    prove uses.keys == earlier.keys + [last]
+    filter_join(earlier.keys, [last], keep)
+    filter_join(earlier.since(key).keys, [last], keep)
+    since_one_more(earlier.only(keep), last, key)
+  }
+}

@@ -1,0 +1,45 @@
+// Why a key's rank on the timeline gives the distance that a scan would.
+
+part of recency
+
+proof fn rank_gives_distance<K: Key + Copy + Owned>(recency: Recency<K>, key: K) {
+  require recency.has(key)
+  claim recency.size() - 1 - recency.timeline.rank(recency.positions[key])
+    == recency.uses.distance_of(key)
+
+  position = recency.positions[key]
+  entries = recency.positions.entry_list()
+  since = recency.uses.since(key)
+  places = entries.map(entry => Int(entry.value))
+  keys = entries.map(entry => entry.key)
+  timeline.rank_counts_positions(recency.timeline, places, position + 1)
+  timeline.rank_steps(recency.timeline, position)
+  prove every other in since.keys { recency.positions.has(other) }
+  history.count_by_members(since, keys)
+  prove every entry in entries { since.keys.has(entry.key) == (entry.value > position) }
+  prove keys.count(other => since.keys.has(other)) == entries.count(entry => entry.value > position)
+  prove places.count(place => place < position + 1)
+    == entries.count(entry => entry.value <= position)
+}
+
+proof fn order_after_use<K: Key + Copy + Owned>(uses: History<K>, last: K) {
+  claim every key: K {
+    every other: K {
+      uses.then(last).since(key).keys.has(other)
+        == (key != last and (other == last or uses.since(key).keys.has(other)))
+    }
+  } by {
+    history.since_one_more(uses, last, key)
+  }
+}
+
+proof fn order_after_retain<K: Key + Copy + Owned>(uses: History<K>, kept: Map<K, Size>) {
+  claim every key, _ in kept {
+    every other, _ in kept {
+      uses.only(each => kept.has(each)).since(key).keys.has(other)
+        == uses.since(key).keys.has(other)
+    }
+  } by {
+    history.since_only(uses, key, each => kept.has(each))
+  }
+}
