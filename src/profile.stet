@@ -26,7 +26,7 @@ pub spec fn is_ascending(bins: [Bin]) -> Bool {
   }
 }
 
-pub fn of_bins(one_in: Int, first_uses: Size, take bins: List<Bin>) -> Profile {
+internal fn of_bins(one_in: Int, first_uses: Size, take bins: List<Bin>) -> Profile {
   proved require is_ascending(bins)
 
   var totals: List<Size> = [0]

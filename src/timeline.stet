@@ -104,7 +104,7 @@ pub fn Timeline.occupy(edit self) -> Size {
   @next - 1
 }
 
-pub fn Timeline.vacate(edit self, position: Size) {
+internal fn Timeline.vacate(edit self, position: Size) {
   proved require @is_occupied(position)
 
   claim @gaps == old @gaps + [position]
