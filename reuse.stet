@@ -9,6 +9,9 @@
 
 pub module
 
+part proofs/reuse
+
+import ./src/history as histories
 import ./src/profile as profiles
 import ./src/recency { Recency }
 import ./src/sampling { Cutoff, Scrambler }
@@ -17,6 +20,7 @@ import ./src/tally { Tally }
 pub type Profile = profiles.Profile
 pub type Bin = profiles.Bin
 pub type Hash = sampling.Hash
+pub type History<K: Key + Copy + Owned> = histories.History<K>
 pub trait Hashed = sampling.Hashed
 
 pub type MaxKeys = Size where it >= 1
@@ -33,17 +37,31 @@ pub type Profiler<K: Key + Copy + Owned + Hashed> {
   current_cutoff: Cutoff,
   recency: Recency<K>,
   tally: Tally,
+  // Every use that has been recorded. It's only there for proofs, and takes no memory.
+  pub readonly history: ProofOnly<History<K>>,
 }
   claim @recency.size() <= @max_keys
   claim every key: K {
     if @recency.has(key) { @current_cutoff.admits(@scrambler.scramble(key.hash())) }
   }
+  claim @recency.uses == sample_of(@history, @scrambler, @current_cutoff.limit)
+  claim @tally.use_count() == @history.keys.size
+
+// The uses of the keys whose hashes are below the limit.
+spec fn sample_of<K: Key + Copy + Owned + Hashed>(
+  uses: History<K>,
+  scrambler: Scrambler,
+  limit: Int,
+) -> History<K> {
+  uses.only(key => scrambler.scramble(key.hash()) < limit)
+}
 
 // Returns a profiler that's exact for up to `max_keys` different keys, and never keeps more. Memory
 // is only taken as keys arrive. Each seed chooses another sample.
 pub fn Profiler.new(max_keys: MaxKeys = default_max_keys, seed: u64 = 0) -> Profiler<K> {
   claim result.max_keys == max_keys and result.kept_keys() == 0
   claim every key: K { result.follows(key) and not result.keeps(key) }
+  claim result.history.keys.is_empty() and result.one_in() == 1
 
   Profiler {
     max_keys,
@@ -51,11 +69,31 @@ pub fn Profiler.new(max_keys: MaxKeys = default_max_keys, seed: u64 = 0) -> Prof
     current_cutoff: Cutoff.new(),
     recency: Recency.new(),
     tally: Tally.new(max_keys),
+    history: proof_only(History {}),
   }
 }
 
 // Records one use of a key.
 pub fn Profiler.record(edit self, key: K) -> ignorable Use {
+  spec earlier = old @history
+  spec followed = (old self).sample_below((old self).cutoff())
+
+  claim @history == earlier.then(key)
+
+  // Until sampling begins, each use is what a full scan would find.
+  claim if (old self).one_in() == 1 {
+    if earlier.keys.has(key) {
+      result is :repeat(distance) and distance == earlier.distance_of(key)
+    } else {
+      result is :first
+    }
+  }
+
+  // After that, a scan of the followed keys is scaled up.
+  claim if result is :repeat(distance) {
+    distance == min((followed.distance_of(key) + 1) * (old self).one_in() - 1, earlier.keys.size)
+  }
+
   claim (result is :skipped) == not (old self).follows(key)
   claim (result is :repeat(_)) == (old self).keeps(key)
   claim every other: K {
@@ -70,7 +108,12 @@ pub fn Profiler.record(edit self, key: K) -> ignorable Use {
   claim @cutoff() == (old self).cutoff()
     or (result is :first and (old self).kept_keys() == @max_keys)
 
-  if not @follows(key) {
+  proof sample_after_use(@history, @scrambler, @current_cutoff.limit, key)
+  prove if @one_in() == 1 { @recency.uses == @history }
+
+  is_followed = @follows(key)
+  @history = proof_only(@history.then(key))
+  if not is_followed {
     @tally.add_skipped()
     return :skipped
   }
@@ -80,7 +123,7 @@ pub fn Profiler.record(edit self, key: K) -> ignorable Use {
 
   @tally.add_first_use(one_in)
   if @recency.size() > @max_keys {
-    thin(edit @recency, edit @current_cutoff, @scrambler, @max_keys)
+    thin(edit @recency, edit @current_cutoff, @scrambler, @max_keys, @history)
   }
 
   :first
@@ -92,19 +135,26 @@ fn thin<K: Key + Copy + Owned + Hashed>(
   edit cutoff: Cutoff,
   scrambler: Scrambler,
   max_keys: MaxKeys,
+  history: ProofOnly<History<K>>,
 ) {
   proved require recency.size() > max_keys
+  proved require recency.uses == sample_of(history, scrambler, cutoff.limit)
 
+  claim cutoff.one_in > old cutoff.one_in
+  claim recency.uses == sample_of(history, scrambler, cutoff.limit)
   claim recency.size() <= max_keys and cutoff.limit <= (old cutoff).limit
   claim every key: K {
     recency.has(key) == ((old recency).has(key) and cutoff.admits(scrambler.scramble(key.hash())))
   }
 
   loop {
+    invariant recency.uses == sample_of(history, scrambler, cutoff.limit)
     decreases 2 * sampling.hash_count - cutoff.one_in
 
+    spec higher = cutoff.limit
     cutoff.lower()
     recency.retain(kept => cutoff.admits(scrambler.scramble(kept.hash())))
+    proof sample_after_drop(history, scrambler, higher, cutoff.limit, recency)
     if recency.size() <= max_keys { return }
   }
 }
@@ -134,3 +184,11 @@ pub fn Profiler.kept_keys(self) -> Size {
 
 // Whether the profiler remembers this key.
 pub spec fn Profiler.keeps(self, key: K) -> Bool { @recency.has(key) }
+
+// One key in this many is followed. It's 1 until sampling begins.
+pub spec fn Profiler.one_in(self) -> Int { @current_cutoff.one_in }
+
+// The uses so far of the keys whose hashes are below this cutoff.
+pub spec fn Profiler.sample_below(self, cutoff: Int) -> History<K> {
+  sample_of(@history, @scrambler, cutoff)
+}

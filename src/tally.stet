@@ -24,6 +24,9 @@ pub fn Tally.new(exact_below: Size) -> Tally {
   Tally { scaled_repeats: Histogram.new(exact_below) }
 }
 
+// `uses`, for claims, where the sum has no limit.
+pub spec fn Tally.use_count(self) -> Int { @skipped + @seen_first_uses + @seen_repeats }
+
 pub fn Tally.uses(self) -> Size { @skipped + @seen_first_uses + @seen_repeats }
 
 pub fn Tally.add_skipped(edit self) { @skipped += 1 }
@@ -37,6 +40,8 @@ pub fn Tally.add_first_use(edit self, one_in: OneIn) {
 // distance among all the keys.
 pub fn Tally.add_repeat(edit self, followed_between: Size, one_in: OneIn) -> Size {
   claim if one_in == 1 and followed_between <= (old self).uses() { result == followed_between }
+  claim result == min((followed_between + 1) * one_in - 1, (old self).use_count())
+  claim @use_count() == (old self).use_count() + 1
 
   // The key itself is scaled up too. Otherwise a hundred busy keys, of which one is followed, would
   // seem to need room for just one.

@@ -38,3 +38,23 @@ pub proof fn since_only<K: Key + Copy + Owned>(uses: History<K>, key: K, keep: f
     since_one_more(earlier.only(keep), last, key)
   }
 }
+
+pub proof fn only_twice<K: Key + Copy + Owned>(
+  uses: History<K>,
+  first: fn(K) -> Bool,
+  second: fn(K) -> Bool,
+  both: fn(K) -> Bool,
+) {
+  require every key in uses.keys { both(key) == (first(key) and second(key)) }
+  decreases uses.keys.size
+  claim uses.only(first).only(second) == uses.only(both)
+
+  if uses.keys.last() is some(last) {
+    earlier = uses.without_last()
+    only_twice(earlier, first, second, both)
+    prove uses.keys == earlier.keys + [last]
+    filter_join(earlier.keys, [last], first)
+    filter_join(earlier.keys, [last], both)
+    filter_join(earlier.keys.filter(first), [last].filter(first), second)
+  }
+}

@@ -1,0 +1,36 @@
+// How the sample of a history changes with a use, and with a lower cutoff.
+
+part of reuse
+
+proof fn sample_after_use<K: Key + Copy + Owned + Hashed>(
+  uses: History<K>,
+  scrambler: Scrambler,
+  limit: Int,
+  key: K,
+) {
+  spec before = sample_of(uses, scrambler, limit)
+  claim sample_of(uses.then(key), scrambler, limit)
+    == if scrambler.scramble(key.hash()) < limit { before.then(key) } else { before }
+}
+
+proof fn sample_after_drop<K: Key + Copy + Owned + Hashed>(
+  uses: History<K>,
+  scrambler: Scrambler,
+  higher: Int,
+  lower: Int,
+  kept: Recency<K>,
+) {
+  spec before = sample_of(uses, scrambler, higher)
+
+  require lower <= higher
+  require every key in before.keys { kept.has(key) == (scrambler.scramble(key.hash()) < lower) }
+
+  claim before.only(key => kept.has(key)) == sample_of(uses, scrambler, lower)
+
+  histories.only_twice(
+    uses,
+    key => scrambler.scramble(key.hash()) < higher,
+    key => kept.has(key),
+    key => scrambler.scramble(key.hash()) < lower,
+  )
+}
