@@ -13,6 +13,7 @@ part proofs/reuse
 
 import ./src/history as histories
 import ./src/profile as profiles
+import ./src/recency as recencies
 import ./src/recency { Recency }
 import ./src/sampling { Cutoff, Scrambler }
 import ./src/tally { Tally }
@@ -45,6 +46,8 @@ pub type Profiler<K: Key + Copy + Owned + Hashed> {
     if @recency.has(key) { @current_cutoff.admits(@scrambler.scramble(key.hash())) }
   }
   claim @recency.uses == sample_of(@history, @scrambler, @current_cutoff.limit)
+  // The cutoff is at the first of its steps where the keys fit.
+  claim overflows_before(@current_cutoff.steps, @history, @scrambler, @max_keys)
   claim @tally.use_count() == @history.keys.size
 
 // The uses of the keys whose hashes are below the limit.
@@ -54,6 +57,18 @@ spec fn sample_of<K: Key + Copy + Owned + Hashed>(
   limit: Int,
 ) -> History<K> {
   uses.only(key => scrambler.scramble(key.hash()) < limit)
+}
+
+// Whether each of the cutoff's earlier steps would follow more keys than are allowed.
+spec fn overflows_before<K: Key + Copy + Owned + Hashed>(
+  steps: Int,
+  uses: History<K>,
+  scrambler: Scrambler,
+  max_keys: Int,
+) -> Bool {
+  every step in 0..steps {
+    sample_of(uses, scrambler, sampling.limit_after(step)).key_count() > max_keys
+  }
 }
 
 // Returns a profiler that's exact for up to `max_keys` different keys, and never keeps more. Memory
@@ -109,6 +124,7 @@ pub fn Profiler.record(edit self, key: K) -> ignorable Use {
     or (result is :first and (old self).kept_keys() == @max_keys)
 
   proof sample_after_use(@history, @scrambler, @current_cutoff.limit, key)
+  proof still_overflows(@current_cutoff.steps, @history, @scrambler, @max_keys, key)
   prove if @one_in() == 1 { @recency.uses == @history }
 
   is_followed = @follows(key)
@@ -139,7 +155,9 @@ fn thin<K: Key + Copy + Owned + Hashed>(
 ) {
   proved require recency.size() > max_keys
   proved require recency.uses == sample_of(history, scrambler, cutoff.limit)
+  proved require overflows_before(cutoff.steps, history, scrambler, max_keys)
 
+  claim overflows_before(cutoff.steps, history, scrambler, max_keys)
   claim cutoff.one_in > old cutoff.one_in
   claim recency.uses == sample_of(history, scrambler, cutoff.limit)
   claim recency.size() <= max_keys and cutoff.limit <= (old cutoff).limit
@@ -149,8 +167,13 @@ fn thin<K: Key + Copy + Owned + Hashed>(
 
   loop {
     invariant recency.uses == sample_of(history, scrambler, cutoff.limit)
+    invariant overflows_before(cutoff.steps, history, scrambler, max_keys)
+    invariant recency.size() > max_keys
     decreases 2 * sampling.hash_count - cutoff.one_in
 
+    proof recencies.size_counts_keys(recency)
+    prove cutoff.limit == sampling.limit_after(cutoff.steps)
+    prove overflows_before(cutoff.steps + 1, history, scrambler, max_keys)
     spec higher = cutoff.limit
     cutoff.lower()
     recency.retain(kept => cutoff.admits(scrambler.scramble(kept.hash())))
@@ -178,6 +201,7 @@ pub fn Profiler.cutoff(self) -> Size { @current_cutoff.limit }
 // Returns how many keys are being kept.
 pub fn Profiler.kept_keys(self) -> Size {
   claim result <= @max_keys
+  claim result == @sample_below(@cutoff()).key_count() by { recencies.size_counts_keys(@recency) }
 
   @recency.size()
 }

@@ -34,3 +34,21 @@ proof fn sample_after_drop<K: Key + Copy + Owned + Hashed>(
     key => scrambler.scramble(key.hash()) < lower,
   )
 }
+
+proof fn still_overflows<K: Key + Copy + Owned + Hashed>(
+  steps: Int,
+  uses: History<K>,
+  scrambler: Scrambler,
+  max_keys: Int,
+  key: K,
+) {
+  require overflows_before(steps, uses, scrambler, max_keys)
+  claim overflows_before(steps, uses.then(key), scrambler, max_keys)
+
+  prove every step in 0..steps {
+    sample_of(uses.then(key), scrambler, sampling.limit_after(step)).key_count() > max_keys
+  } by {
+    sample_after_use(uses, scrambler, sampling.limit_after(step), key)
+    histories.count_one_more(sample_of(uses, scrambler, sampling.limit_after(step)), key)
+  }
+}

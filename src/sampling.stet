@@ -68,8 +68,25 @@ pub type OneIn = Int where 1 <= it <= 2 * hash_count
 
 // The hashes below `limit` are followed, which is one in every `one_in`. Keeping that a whole
 // number keeps all the estimates whole too.
-pub type Cutoff { pub readonly one_in: OneIn = 1, pub readonly limit: Size = hash_count }
+pub type Cutoff {
+  pub readonly one_in: OneIn = 1,
+  pub readonly limit: Size = hash_count,
+  // How many times it has been lowered.
+  pub readonly steps: ProofOnly<Int> = proof_only(0),
+}
   claim @limit == hash_count / @one_in
+  claim 0 <= @steps < @one_in and @one_in == one_in_after(@steps)
+
+// The rates go 1, 2, 3 and so on up to 9, and then 11, 13, 15. Each adds an eighth, rounded up.
+pub spec fn one_in_after(steps: Int) -> Int {
+  claim result >= 1
+
+  if steps <= 0 { return 1 }
+  previous = one_in_after(steps - 1)
+  previous + (previous + 7) / 8
+}
+
+pub spec fn limit_after(steps: Int) -> Int { hash_count / one_in_after(steps) }
 
 pub fn Cutoff.new() -> Cutoff { Cutoff {} }
 
@@ -81,7 +98,9 @@ pub fn Cutoff.lower(edit self) {
   require @limit > 0
 
   claim @one_in > old @one_in and @limit <= old @limit
+  claim @steps == old @steps + 1
 
   @one_in += @one_in.ceil_div(8)
   @limit = hash_count / @one_in
+  @steps = proof_only(@steps + 1)
 }

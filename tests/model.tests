@@ -27,3 +27,10 @@ pub fn scanned_knees(distances: [Int], percent: Int) -> List<Int> {
 
   knees
 }
+
+// Goes through the rates in NOTES.md, and returns the first at which these hashes fit.
+pub fn first_rate_that_fits(hashes: [Int], max_keys: Int) -> Int {
+  var one_in = 1
+  while hashes.count(hash => hash < (1 << 56) / one_in) > max_keys { one_in += (one_in + 7) / 8 }
+  one_in
+}

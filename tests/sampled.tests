@@ -3,7 +3,7 @@
 import random
 import reuse { Hashed, Profiler, Use }
 import splitmix
-import ./model { scanned_distance }
+import ./model { first_rate_that_fits, scanned_distance }
 
 type SmallLimit = Int where 1 <= it <= 12
 
@@ -39,6 +39,16 @@ test "each use matches a scan of the keys under the cutoff" (max_keys: SmallLimi
       or (profiler.cutoff() < cutoff and Set.of(sample).size > max_keys)
     expect profiler.kept_keys() == Set.of(keys).count(used => profiler.follows(used))
     expect profiler.kept_keys() <= max_keys
+  }
+}
+
+test "the rate is the first step at which the keys fit" (max_keys: SmallLimit, seed: u32) {
+  var profiler = Profiler<Int>.new(max_keys, seed), hashes = List<Int>()
+  for key in 0..200 {
+    profiler.record(key)
+    hashes.push(profiler.hash_of(key))
+    one_in = first_rate_that_fits(hashes, max_keys)
+    expect profiler.profile().one_in == one_in and profiler.cutoff() == (1 << 56) / one_in
   }
 }
 

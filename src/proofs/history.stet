@@ -58,3 +58,9 @@ pub proof fn only_twice<K: Key + Copy + Owned>(
     filter_join(earlier.keys.filter(first), [last].filter(first), second)
   }
 }
+
+pub proof fn count_one_more<K: Key + Copy + Owned>(uses: History<K>, last: K) {
+  claim uses.then(last).key_count() == uses.key_count() + Int(not uses.keys.has(last))
+
+  prove uses.then(last).without_last() == uses
+}

@@ -43,3 +43,9 @@ proof fn order_after_retain<K: Key + Copy + Owned>(uses: History<K>, kept: Map<K
     history.since_only(uses, key, each => kept.has(each))
   }
 }
+
+pub proof fn size_counts_keys<K: Key + Copy + Owned>(recency: Recency<K>) {
+  claim recency.size() == recency.uses.key_count()
+
+  history.count_by_members(recency.uses, recency.positions.entry_list().map(entry => entry.key))
+}
