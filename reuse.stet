@@ -49,6 +49,10 @@ pub type Profiler<K: Key + Copy + Owned + Hashed> {
   // The cutoff is at the first of its steps where the keys fit.
   claim overflows_before(@current_cutoff.steps, @history, @scrambler, @max_keys)
   claim @tally.use_count() == @history.keys.size
+  claim @tally.scaled_repeats.exact_below == @max_keys
+  claim if @current_cutoff.one_in == 1 {
+    @tally.matches(@history.key_count(), @history.distances())
+  }
 
 // The uses of the keys whose hashes are below the limit.
 spec fn sample_of<K: Key + Copy + Owned + Hashed>(
@@ -125,6 +129,7 @@ pub fn Profiler.record(edit self, key: K) -> ignorable Use {
 
   proof sample_after_use(@history, @scrambler, @current_cutoff.limit, key)
   proof still_overflows(@current_cutoff.steps, @history, @scrambler, @max_keys, key)
+  proof histories.count_one_more(@history, key)
   prove if @one_in() == 1 { @recency.uses == @history }
 
   is_followed = @follows(key)
@@ -183,7 +188,23 @@ fn thin<K: Key + Copy + Owned + Hashed>(
 }
 
 // Sums up the uses so far. It changes nothing, so recording can carry on afterward.
-pub fn Profiler.profile(self) -> Profile { @tally.profile(@current_cutoff.one_in) }
+pub fn Profiler.profile(self) -> Profile {
+  claim result.first_uses + result.repeats() == @history.keys.size
+  claim result.one_in == @one_in() and every bin in result.bins { bin.repeats > 0 }
+
+  // It's exact just while all the keys fit, and then it's what a full scan would find.
+  claim result.is_exact() == (@history.key_count() <= @max_keys)
+  claim if result.is_exact() { result.first_uses == @history.key_count() }
+  claim if result.is_exact() {
+    every distance: Int {
+      profiles.repeats_at(result.bins, distance) == @history.distances().count_of(distance)
+    }
+  }
+
+  prove sample_of(@history, @scrambler, sampling.limit_after(0)) == @history
+  proof recencies.size_counts_keys(@recency)
+  @tally.profile(@current_cutoff.one_in)
+}
 
 // Says whether a use of this key would be looked at now.
 pub fn Profiler.follows(self, key: K) -> Bool {

@@ -1,6 +1,6 @@
 // Counts repeats by distance, in memory that grows only with the logarithm of the longest.
 
-import ./profile { Bin, is_ascending }
+import ./profile { Bin, is_ascending, repeats_at }
 
 // Past the exact distances, each doubling has 2^8 slots, so a distance is rounded up by under 0.4%.
 const precision_bits = 8
@@ -10,11 +10,25 @@ const slots_per_doubling = 1 << precision_bits
 pub type Weight = i128 where it >= 0
 
 // Each distance under `exact_below` has a slot of its own.
-pub type Histogram { exact_below: Size, weights: List<Weight> = [] }
+pub type Histogram { pub readonly exact_below: Size, pub readonly weights: List<Weight> = [] }
 
 pub fn Histogram.new(exact_below: Size) -> Histogram { Histogram { exact_below } }
 
+// Whether every distance so far has had a slot of its own.
+pub spec fn Histogram.is_exact(self) -> Bool { @weights.size <= @exact_below }
+
+pub spec fn Histogram.weight_in(self, slot: Int) -> Int {
+  if 0 <= slot < @weights.size { @weights[slot] } else { 0 }
+}
+
 pub fn Histogram.add(edit self, distance: Size, weight: Weight) {
+  claim @exact_below == old @exact_below and @weights.sum() == (old @weights).sum() + weight
+  claim if distance < @exact_below {
+    @is_exact() == (old self).is_exact() and every slot: Int {
+      @weight_in(slot) == (old self).weight_in(slot) + if slot == distance { weight } else { 0 }
+    }
+  }
+
   slot = @slot_for(distance)
   if slot >= @weights.size { @weights.grow_to(slot + 1, 0) }
   @weights[slot] += weight
@@ -74,10 +88,21 @@ pub fn Histogram.remove_shortest(edit self, amount: Weight) {
 
 // Returns a bin for each slot that isn't empty.
 pub fn Histogram.bins(self) -> List<Bin> {
-  claim is_ascending(result)
+  claim is_ascending(result) and every bin in result { bin.repeats > 0 }
+  claim result.sum(bin => bin.repeats) == @weights.sum()
+  claim if @is_exact() {
+    every distance: Int { repeats_at(result, distance) == @weight_in(distance) }
+  }
 
   var bins = List<Bin>()
   for slot, weight in @weights {
+    invariant bins.sum(bin => bin.repeats) == @weights[..slot].sum()
+    invariant if @is_exact() {
+      every distance: Int {
+        repeats_at(bins, distance) == if distance < slot { @weight_in(distance) } else { 0 }
+      }
+    }
+
     if weight > 0 {
       bins.push(Bin { distance: @longest_in(slot), repeats: Size(weight) })
     }

@@ -39,3 +39,15 @@ pub spec fn History.since(self, key: K) -> History<K> {
 
 // The distance that a repeat of this key would have, if it came next.
 pub spec fn History.distance_of(self, key: K) -> Int { @since(key).key_count() }
+
+// The distance of each repeat, from the oldest.
+pub spec fn History.distances(self) -> [Int] {
+  decreases @keys.size
+
+  claim result.size + @key_count() == @keys.size
+  claim every distance in result { distance >= 0 }
+
+  last = @keys.last() else return []
+  earlier = @without_last()
+  earlier.distances() + if earlier.keys.has(last) { [earlier.distance_of(last)] } else { [] }
+}

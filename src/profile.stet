@@ -26,8 +26,14 @@ pub spec fn is_ascending(bins: [Bin]) -> Bool {
   }
 }
 
+pub spec fn repeats_at(bins: [Bin], distance: Int) -> Int {
+  bins.sum(bin => if bin.distance == distance { bin.repeats } else { 0 })
+}
+
 internal fn of_bins(one_in: Int, first_uses: Size, take bins: List<Bin>) -> Profile {
   proved require is_ascending(bins)
+
+  claim result.one_in == one_in and result.first_uses == first_uses and result.bins == bins
 
   var totals: List<Size> = [0]
   for at, bin in bins { totals.push(totals[at] + bin.repeats) }
@@ -43,7 +49,11 @@ pub fn Profile.repeats(self) -> Size {
 }
 
 // Returns how many uses were recorded, which is exact even when keys are sampled.
-pub fn Profile.uses(self) -> Size { @first_uses + @repeats() }
+pub fn Profile.uses(self) -> Size {
+  claim result == @first_uses + @bins.sum(bin => bin.repeats)
+
+  @first_uses + @repeats()
+}
 
 // Returns how many repeats had at most `distance` other keys since their key's previous use.
 pub fn Profile.repeats_within(self, distance: Int) -> Size {

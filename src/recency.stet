@@ -43,6 +43,7 @@ pub spec fn Recency.has(self, key: K) -> Bool { @positions.has(key) }
 pub fn Recency.touch(edit self, key: K) -> Size? {
   claim (result is none) == not (old self).has(key)
   claim if result is some(distance) { distance == (old @uses).distance_of(key) }
+  claim if result is some(distance) { distance < @size() }
   claim @uses == (old @uses).then(key)
   claim @size() == (old self).size() + Int(result is none)
   claim every other: K { @has(other) == (other == key or (old self).has(other)) }

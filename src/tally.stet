@@ -2,7 +2,7 @@
 
 import ./histogram { Histogram, Weight }
 import ./profile as profiles
-import ./profile { Profile }
+import ./profile { Profile, repeats_at }
 import ./sampling { OneIn }
 
 // How far the scaled counts may stray from the true number of uses, in standard errors, and still
@@ -12,12 +12,12 @@ const tolerated_errors = 3.0
 pub type Tally {
   // Each use is in exactly one of these counts.
   skipped: Size = 0,
-  seen_first_uses: Size = 0,
+  pub readonly seen_first_uses: Size = 0,
   seen_repeats: Size = 0,
   // These count a followed use as the `one_in` uses that it stood for when it was made, so nothing
   // has to be rescaled when the cutoff is lowered.
   scaled_first_uses: Weight = 0,
-  scaled_repeats: Histogram,
+  pub readonly scaled_repeats: Histogram,
 }
 
 pub fn Tally.new(exact_below: Size) -> Tally {
@@ -26,6 +26,18 @@ pub fn Tally.new(exact_below: Size) -> Tally {
 
 // `uses`, for claims, where the sum has no limit.
 pub spec fn Tally.use_count(self) -> Int { @skipped + @seen_first_uses + @seen_repeats }
+
+// Whether nothing has been skipped, scaled or rounded.
+pub spec fn Tally.is_exact(self) -> Bool {
+  @skipped == 0 and @scaled_repeats.weights.sum() == @seen_repeats and @scaled_repeats.is_exact()
+}
+
+// Whether it holds just these first uses, and repeats at just these distances.
+pub spec fn Tally.matches(self, first_uses: Int, distances: [Int]) -> Bool {
+  @is_exact() and @seen_first_uses == first_uses and every distance: Int {
+    @scaled_repeats.weight_in(distance) == distances.count_of(distance)
+  }
+}
 
 pub fn Tally.uses(self) -> Size { @skipped + @seen_first_uses + @seen_repeats }
 
@@ -42,6 +54,14 @@ pub fn Tally.add_repeat(edit self, followed_between: Size, one_in: OneIn) -> Siz
   claim if one_in == 1 and followed_between <= (old self).uses() { result == followed_between }
   claim result == min((followed_between + 1) * one_in - 1, (old self).use_count())
   claim @use_count() == (old self).use_count() + 1
+  claim @seen_first_uses == old @seen_first_uses
+    and @scaled_repeats.exact_below == old @scaled_repeats.exact_below
+  claim if (old self).is_exact() and one_in == 1 and result < @scaled_repeats.exact_below {
+    @is_exact() and every distance: Int {
+      @scaled_repeats.weight_in(distance)
+        == (old @scaled_repeats).weight_in(distance) + Int(distance == result)
+    }
+  }
 
   // The key itself is scaled up too. Otherwise a hundred busy keys, of which one is followed, would
   // seem to need room for just one.
@@ -57,6 +77,17 @@ fn Tally.possible_distance(self, scaled: i128) -> Size { Size(min(scaled, @uses(
 // A sample's scaled counts seldom add up to the true number of uses, so they're corrected until
 // they do.
 pub fn Tally.profile(self, one_in: OneIn) -> Profile {
+  claim result.one_in == one_in and every bin in result.bins { bin.repeats > 0 }
+  claim if one_in > 1 or @is_exact() {
+    result.first_uses + result.bins.sum(bin => bin.repeats) == @use_count()
+  }
+
+  claim if one_in == 1 and @is_exact() {
+    result.first_uses == @seen_first_uses and every distance: Int {
+      repeats_at(result.bins, distance) == @scaled_repeats.weight_in(distance)
+    }
+  }
+
   if one_in == 1 {
     return profiles.of_bins(1, @seen_first_uses, @scaled_repeats.bins())
   }

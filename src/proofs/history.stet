@@ -61,6 +61,8 @@ pub proof fn only_twice<K: Key + Copy + Owned>(
 
 pub proof fn count_one_more<K: Key + Copy + Owned>(uses: History<K>, last: K) {
   claim uses.then(last).key_count() == uses.key_count() + Int(not uses.keys.has(last))
+  claim uses.then(last).distances()
+    == uses.distances() + if uses.keys.has(last) { [uses.distance_of(last)] } else { [] }
 
   prove uses.then(last).without_last() == uses
 }
