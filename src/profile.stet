@@ -1,5 +1,7 @@
 // A histogram of distances, and the questions that a planner asks of it.
 
+part proofs/profile
+
 const default_min_gain = 0.05
 
 // `distance` other keys came between each of these repeats and the previous use of its key.
@@ -71,17 +73,48 @@ pub fn Profile.share_within(self, distance: Int) -> F64? {
   if @repeats() == 0 { none } else { @share_of(@repeats_within(distance)) }
 }
 
+// The repeats that are served by the larger size and not by the smaller.
+pub spec fn Profile.repeats_between(self, smaller: Int, larger: Int) -> Int {
+  claim 0 <= result <= @bins.sum(bin => bin.repeats)
+
+  @bins.sum(bin => if smaller <= bin.distance < larger { bin.repeats } else { 0 })
+}
+
+// Those as a share of all the repeats.
+pub spec fn Profile.share_between(self, smaller: Int, larger: Int) -> F64 {
+  F64(@repeats_between(smaller, larger)) / F64(@repeats())
+}
+
 // Returns the share of repeats that would find their key among the `size` most recently used. The
 // key itself takes a place, so this is the share within a distance of one less.
-pub fn Profile.share_served(self, size: Size) -> F64? { @share_within(size - 1) }
+pub fn Profile.share_served(self, size: Size) -> F64? {
+  claim (result is none) == (@repeats() == 0)
+  claim if result is some(share) { share == @share_between(0, size) }
+
+  prove @repeats_between(0, size) == @repeats_within(size - 1)
+  @share_within(size - 1)
+}
 
 // Returns the smallest size that serves at least this share of the repeats, or none if there are no
 // repeats.
 pub fn Profile.size_for(self, share: F64) -> Size? {
   require 0.0 <= share <= 1.0
 
+  claim (result is none) == (@repeats() == 0)
+  claim if result is some(size) { @share_between(0, size) >= share }
+  claim if result is some(size) {
+    every smaller in 0..size { @share_between(0, smaller) < share }
+  }
+
   if @repeats() == 0 { return none }
   bins_needed = @totals.partition_point(total => @share_of(total) < share)
+  prove @share_of(@repeats()) == 1.0 and @share_of(0) == 0.0
+  prove bins_needed <= @bins.size
+  proof serves_first_bins(self, bins_needed)
+  prove every size in 0..@size_serving(bins_needed) { @share_between(0, size) < share } by {
+    share_rises(@repeats_between(0, size), @totals[bins_needed - 1], @repeats())
+  }
+
   if bins_needed == 0 { 0 } else { @bins[bins_needed - 1].distance + 1 }
 }
 
@@ -143,10 +176,4 @@ pub proof fn share_never_falls(profile: Profile, near: Int, far: Int) {
   if profile.repeats() > 0 {
     share_rises(profile.repeats_within(near), profile.repeats_within(far), profile.repeats())
   }
-}
-
-proof fn share_rises(less: Int, more: Int, total: Int) {
-  require 0 <= less <= more <= total <= 1 << 56, total > 0
-
-  claim F64(less) / F64(total) <= F64(more) / F64(total)
 }
