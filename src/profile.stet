@@ -127,13 +127,22 @@ pub fn Profile.knees(self, min_gain: F64 = default_min_gain) -> List<Size> {
   claim every size in result { @gain(size / 2, size) >= min_gain }
   claim every size in result { @gain(size, 2 * size) < min_gain }
 
+  // They're in order, and a size is listed exactly when it's a knee.
+  claim every at in 1..result.size { result[at - 1] < result[at] }
+  claim every size: Size {
+    result.has(size) == @is_knee(size, knee_before(result, size), min_gain)
+  }
+
   var knees = List<Size>()
+  proof no_knee_before_bins(self, min_gain)
 
   // The share only rises at a bin, so no size in between can be the first to qualify.
   for at, bin in @bins {
     invariant every knee in knees { at > 0 and 0 < knee <= @bins[at - 1].distance + 1 }
     invariant every knee in knees { @gain(knee / 2, knee) >= min_gain }
+    invariant @knees_agree(knees, at, min_gain)
 
+    spec before = knees
     size = bin.distance + 1
     smaller = max(size / 2, knees.last() else 0)
     if @gain(smaller, size) >= min_gain and @gain(size, 2 * size) < min_gain {
@@ -146,19 +155,40 @@ pub fn Profile.knees(self, min_gain: F64 = default_min_gain) -> List<Size> {
       )
       knees.push(size)
     }
+
+    prove knees
+      == if @is_knee(size, before.last() else 0, min_gain) { before + [size] } else { before }
+    prove every other: Size {
+      if at + 1 >= @bins.size or other <= @bins[at + 1].distance {
+        knees.has(other) == @is_knee(other, knee_before(knees, other), min_gain)
+      }
+    } by {
+      one_more_size(self, before, knees, at, min_gain, other)
+    }
   }
 
   knees
 }
 
+// Whether more room stops helping much at this size, given the previous knee or else 0.
+pub spec fn Profile.is_knee(self, size: Int, previous: Int, min_gain: F64) -> Bool {
+  @repeats() > 0
+    and @share_between(max(size / 2, previous), size) >= min_gain
+    and @share_between(size, 2 * size) < min_gain
+}
+
+// The last of the knees that's under this size, or else 0.
+pub spec fn knee_before(knees: [Size], size: Int) -> Int {
+  last = knees.last() else return 0
+  if last < size { last } else { knee_before(knees[..knees.size - 1], size) }
+}
+
 // Returns the share of the repeats that are served by the larger size and not by the smaller.
 fn Profile.gain(self, smaller: Int, larger: Int) -> F64 {
-  spec gained = @bins.sum(bin => if smaller <= bin.distance < larger { bin.repeats } else { 0 })
-
-  claim if 0 <= smaller <= larger and @repeats() > 0 { result == F64(gained) / F64(@repeats()) }
+  claim if 0 <= smaller <= larger and @repeats() > 0 { result == @share_between(smaller, larger) }
 
   prove if 0 <= smaller <= larger {
-    gained == @repeats_within(larger - 1) - @repeats_within(smaller - 1)
+    @repeats_between(smaller, larger) == @repeats_within(larger - 1) - @repeats_within(smaller - 1)
   }
 
   @share_of(@repeats_within(larger - 1) - @repeats_within(smaller - 1))
