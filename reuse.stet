@@ -49,7 +49,9 @@ pub type Profiler<K: Key + Copy + Owned + Hashed> {
   // The cutoff is at the first of its steps where the keys fit.
   claim overflows_before(@current_cutoff.steps, @history, @scrambler, @max_keys)
   claim @tally.use_count() == @history.keys.size
-  claim @tally.scaled_repeats.exact_below == @max_keys
+  claim @tally.scaled_repeats.exact_below == @max_keys and @recency.is_sized_for(@max_keys)
+  // Apart from the map of the keys, these are all that grows. Spare room in a list isn't counted.
+  claim @recency.timeline.bytes() + @tally.scaled_repeats.bytes() <= 21 * @max_keys + 205_000
   claim if @current_cutoff.one_in == 1 {
     @tally.matches(@history.key_count(), @history.distances())
   }
@@ -164,6 +166,7 @@ fn thin<K: Key + Copy + Owned + Hashed>(
 
   claim overflows_before(cutoff.steps, history, scrambler, max_keys)
   claim cutoff.one_in > old cutoff.one_in
+  claim recency.timeline.capacity() == (old recency.timeline).capacity()
   claim recency.uses == sample_of(history, scrambler, cutoff.limit)
   claim recency.size() <= max_keys and cutoff.limit <= (old cutoff).limit
   claim every key: K {

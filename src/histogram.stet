@@ -11,6 +11,11 @@ pub type Weight = i128 where it >= 0
 
 // Each distance under `exact_below` has a slot of its own.
 pub type Histogram { pub readonly exact_below: Size, pub readonly weights: List<Weight> = [] }
+  // This many more slots cover the longest distance that there can be.
+  claim @weights.size <= @exact_below + 12_800
+
+// The size of its weights.
+pub spec fn Histogram.bytes(self) -> Int { 16 * @weights.size }
 
 pub fn Histogram.new(exact_below: Size) -> Histogram { Histogram { exact_below } }
 
@@ -113,6 +118,8 @@ pub fn Histogram.bins(self) -> List<Bin> {
 
 // Past the exact distances, a slot is like a small float, with an exponent and some leading bits.
 fn Histogram.slot_for(self, distance: Size) -> Size {
+  claim result < @exact_below + 12_800
+
   if distance < @exact_below { return distance }
   excess = distance - @exact_below
   shift = (u64(excess) / (2 * slots_per_doubling)).bit_width()
@@ -124,4 +131,11 @@ fn Histogram.longest_in(self, slot: Size) -> Size {
   shift = (slot - @exact_below) / slots_per_doubling - 1
   leading_bits = slots_per_doubling + (slot - @exact_below) % slots_per_doubling
   @exact_below + ((leading_bits + 1) << shift) - 1
+}
+
+// A distance is rounded up by under 0.4%, and never down.
+pub proof fn rounding_is_close(histogram: Histogram, distance: Size) {
+  claim if histogram.longest_in(histogram.slot_for(distance)) returns rounded {
+    distance <= rounded <= distance + distance / 256
+  }
 }

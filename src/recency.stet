@@ -13,7 +13,7 @@ const spare_positions_per_key = 8
 // Each key occupies one position on the timeline, which is that of its latest use.
 pub type Recency<K: Key + Copy + Owned> {
   positions: Map<K, Size>,
-  timeline: Timeline,
+  pub readonly timeline: Timeline,
   // Every use so far, apart from those of the keys that were forgotten.
   pub readonly uses: ProofOnly<History<K>>,
 }
@@ -29,7 +29,7 @@ pub type Recency<K: Key + Copy + Owned> {
 
 pub fn Recency.new() -> Recency<K> {
   claim result.size() == 0 and every key: K { not result.has(key) }
-  claim result.uses.keys.is_empty()
+  claim result.uses.keys.is_empty() and result.is_sized_for(0)
 
   Recency { positions: Map(), timeline: timeline_for(0), uses: proof_only(History {}) }
 }
@@ -38,6 +38,10 @@ pub fn Recency.size(self) -> Size { @positions.size }
 
 pub spec fn Recency.has(self, key: K) -> Bool { @positions.has(key) }
 
+// Whether the timeline is no longer than this many keys call for. The numbers are written out, so
+// that a change to `spare_positions_per_key` doesn't move the limit too.
+pub spec fn Recency.is_sized_for(self, keys: Int) -> Bool { @timeline.capacity() <= 9 * keys + 71 }
+
 // Makes `key` the latest. Returns how many other keys were used since it last was, or none if it's
 // new.
 pub fn Recency.touch(edit self, key: K) -> Size? {
@@ -45,6 +49,7 @@ pub fn Recency.touch(edit self, key: K) -> Size? {
   claim if result is some(distance) { distance == (old @uses).distance_of(key) }
   claim if result is some(distance) { distance < @size() }
   claim @uses == (old @uses).then(key)
+  claim @timeline.capacity() == (old @timeline).capacity() or @is_sized_for((old self).size())
   claim @size() == (old self).size() + Int(result is none)
   claim every other: K { @has(other) == (other == key or (old self).has(other)) }
 
@@ -66,9 +71,11 @@ pub fn Recency.touch(edit self, key: K) -> Size? {
 pub fn Recency.retain(edit self, keep: pure fn(K) -> Bool) {
   claim every key: K { @has(key) == ((old self).has(key) and keep(key)) }
   claim @uses == (old @uses).only(key => @has(key))
+  claim @timeline.capacity() == (old @timeline).capacity()
 
   for key, position in @positions {
     invariant @timeline.next == (old @timeline).next
+    invariant @timeline.capacity() == (old @timeline).capacity()
     invariant every other, place in @positions {
       @timeline.is_occupied(place) == (_rest.has(other) or keep(other))
     }
@@ -88,7 +95,7 @@ pub fn Recency.retain(edit self, keep: pure fn(K) -> Bool) {
 // Closes the gaps in the timeline, which keeps its length in proportion to the number of keys.
 fn Recency.renumber(edit self) {
   claim @size() == (old self).size() and every key: K { @has(key) == (old self).has(key) }
-  claim @uses == old @uses
+  claim @uses == old @uses and @is_sized_for(@size())
 
   prove @timeline.rank(@timeline.next) == @positions.size
   prove every _, position in @positions { 0 <= @timeline.rank(position) < @positions.size } by {
