@@ -57,6 +57,7 @@ test knees_of {
   [(9, 50), (20, 50)]         => [10, 21]
   [(9, 95), (999, 5)]         => [10, 1000]
   [(9, 96), (999, 4)]         => [10]
+  [(9, 951), (999, 49)]       => [10]
   [(9, 96), (10, 2), (11, 2)] => [10]
 }
 

@@ -36,3 +36,12 @@ test bins_with_uses {
   4500 => [(99, 500)]
   1000 => [(99, 200)]
 }
+
+// One followed key stands for ten, so chance explains 3 * 100 * sqrt(9 / 10) more of these repeats.
+test "repeats that are sooner than the sample can tell rest on one followed key" {
+  var tally = Tally.new(1000)
+  for _ in 0..8500 { tally.add_skipped() }
+  for _ in 0..400 { tally.add_first_use(10) }
+  for _ in 0..100 { _ = tally.add_repeat(0, 1) }
+  expect tally.profile(10).bins.map(bin => (bin.distance, bin.repeats)) == [(0, 384), (9, 4616)]
+}

@@ -18,6 +18,11 @@ test "sampling begins with the first key that doesn't fit" {
   expect profiler.cutoff() == 1 << 55 and 35 <= profiler.kept_keys() <= 65
 }
 
+test "the defaults are those in the README" {
+  profiler = Profiler<Int>.new()
+  expect profiler.max_keys == 16_384 and profiler.hash_of(1) == Profiler<Int>.new(1, 0).hash_of(1)
+}
+
 test "each use matches a scan of the keys under the cutoff" (max_keys: SmallLimit, seed: u32) {
   var profiler = Profiler<Int>.new(max_keys, seed), rng = random.new(seed), keys = List<Int>()
   for at in 0..150 {
