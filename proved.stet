@@ -37,7 +37,6 @@ pub fn repeats_within(keys: [Int], max_keys: MaxKeys, seed: u64, limit: Int) -> 
     profiler.record(key)
   }
 
-  prove profiler.history == scan
   profile = profiler.profile()
   proof if profile.is_exact() { bins_add_up(profile, scan.distances(), limit) }
   profile.repeats_within(limit)
@@ -56,12 +55,9 @@ proof fn bins_add_up(profile: Profile, distances: [Int], limit: Int) {
 
   if limit >= 0 {
     bins_add_up(profile, distances, limit - 1)
-    prove profiles.repeats_at(profile.bins, limit) == distances.count_of(limit)
     prove profile.bins.sum(bin => if bin.distance <= limit { bin.repeats } else { 0 })
       == profile.bins.sum(bin => if bin.distance <= limit - 1 { bin.repeats } else { 0 })
         + profiles.repeats_at(profile.bins, limit)
-    prove distances.count(distance => distance <= limit)
-      == distances.count(distance => distance <= limit - 1) + distances.count_of(limit)
   }
 }
 

@@ -21,8 +21,10 @@ import ./src/tally { Tally }
 pub type Profile = profiles.Profile
 pub type Bin = profiles.Bin
 pub type Hash = sampling.Hash
-pub type History<K: Key + Copy + Owned> = histories.History<K>
 pub trait Hashed = sampling.Hashed
+
+// Only claims can use a History.
+pub type History<K: Key + Copy + Owned> = histories.History<K>
 
 pub type MaxKeys = Size where it >= 1
 
@@ -180,8 +182,6 @@ fn thin<K: Key + Copy + Owned + Hashed>(
     decreases 2 * sampling.hash_count - cutoff.one_in
 
     proof recencies.size_counts_keys(recency)
-    prove cutoff.limit == sampling.limit_after(cutoff.steps)
-    prove overflows_before(cutoff.steps + 1, history, scrambler, max_keys)
     spec higher = cutoff.limit
     cutoff.lower()
     recency.retain(kept => cutoff.admits(scrambler.scramble(kept.hash())))

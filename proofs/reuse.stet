@@ -49,6 +49,5 @@ proof fn still_overflows<K: Key + Copy + Owned + Hashed>(
     sample_of(uses.then(key), scrambler, sampling.limit_after(step)).key_count() > max_keys
   } by {
     sample_after_use(uses, scrambler, sampling.limit_after(step), key)
-    histories.count_one_more(sample_of(uses, scrambler, sampling.limit_after(step)), key)
   }
 }

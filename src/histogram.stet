@@ -102,11 +102,6 @@ pub fn Histogram.bins(self) -> List<Bin> {
   var bins = List<Bin>()
   for slot, weight in @weights {
     invariant bins.sum(bin => bin.repeats) == @weights[..slot].sum()
-    invariant if @is_exact() {
-      every distance: Int {
-        repeats_at(bins, distance) == if distance < slot { @weight_in(distance) } else { 0 }
-      }
-    }
 
     if weight > 0 {
       bins.push(Bin { distance: @longest_in(slot), repeats: Size(weight) })

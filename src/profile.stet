@@ -91,7 +91,6 @@ pub fn Profile.share_served(self, size: Size) -> F64? {
   claim (result is none) == (@repeats() == 0)
   claim if result is some(share) { share == @share_between(0, size) }
 
-  prove @repeats_between(0, size) == @repeats_within(size - 1)
   @share_within(size - 1)
 }
 

@@ -18,9 +18,11 @@ pub type Recency<K: Key + Copy + Owned> {
   pub readonly uses: ProofOnly<History<K>>,
 }
   claim every key: K { @positions.has(key) == @uses.keys.has(key) }
+  // The positions are in the order of the keys' latest uses.
   claim every key, position in @positions {
     every other, place in @positions { (place > position) == @uses.since(key).keys.has(other) }
   }
+  // They're all different, and they're all that's occupied.
   claim every _, position in @positions { @timeline.is_occupied(position) }
   claim every key, position in @positions {
     every other, place in @positions { (key == other) == (position == place) }
@@ -97,7 +99,7 @@ fn Recency.renumber(edit self) {
   claim @size() == (old self).size() and every key: K { @has(key) == (old self).has(key) }
   claim @uses == old @uses and @is_sized_for(@size())
 
-  prove @timeline.rank(@timeline.next) == @positions.size
+  // The ranks make new positions that fit, and are in the same order.
   prove every _, position in @positions { 0 <= @timeline.rank(position) < @positions.size } by {
     timeline.ranks_keep_order(@timeline, position, @timeline.next)
   }
@@ -106,8 +108,6 @@ fn Recency.renumber(edit self) {
     every _, later in @positions {
       if earlier < later { @timeline.rank(earlier) < @timeline.rank(later) }
     }
-  } by {
-    timeline.ranks_keep_order(@timeline, earlier, later)
   }
 
   for _, edit position in @positions { position = @timeline.occupied_before(position) }

@@ -37,6 +37,7 @@ pub type Timeline {
   claim every height, level in @levels { level_agrees(level, height, @gaps) }
   // The tree has a single root.
   claim every word in 0..@vacated.size { ancestor(word, @levels.size) == 0 }
+  // The tree's size is in proportion to the words'.
   claim 3 * @levels.sum(level => level.size) <= @vacated.size + 1
 
 pub spec fn Timeline.capacity(self) -> Int { @vacated.size * word_bits }
@@ -88,9 +89,7 @@ pub fn Timeline.new(occupied: Size, spare: Size) -> Timeline {
   var levels = List<List<Group>>(), nodes = words
   while nodes > 1 {
     invariant every word in 0..words { ancestor(word, levels.size) < nodes }
-    invariant every height, level in levels { level_agrees(level, height, []) }
     invariant 3 * levels.sum(level => level.size) + nodes <= words + if nodes > 1 { 0 } else { 2 }
-    invariant if nodes == 0 { levels.is_empty() }
 
     nodes = nodes.ceil_div(fanout)
     levels.push(List.filled(nodes, [0; fanout]))
@@ -126,8 +125,11 @@ internal fn Timeline.vacate(edit self, position: Size) {
   prove words_agree(@vacated, gaps) by { marking_agrees(old @vacated, @gaps, position) }
   for height, edit level in @levels {
     invariant node == ancestor(position / word_bits, height)
-    invariant @levels.sum(each => each.size) == (old @levels).sum(each => each.size)
+
+    // The levels below count the new gap.
     invariant every below in 0..height { level_agrees(@levels[below], below, gaps) }
+
+    // The rest don't yet.
     invariant every above in height..@levels.size { level_agrees(@levels[above], above, @gaps) }
 
     spec before = level

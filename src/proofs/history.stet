@@ -11,17 +11,12 @@ pub proof fn count_by_members<K: Key + Copy + Owned>(uses: History<K>, members: 
   if uses.keys.last() is some(last) {
     earlier = uses.without_last()
     count_by_members(earlier, members)
-    prove uses.keys == earlier.keys + [last]
-    if members.find(last) is some(at) {
-      count_differs_at(members, at, key => uses.keys.has(key), key => earlier.keys.has(key))
-    }
   }
 }
 
-pub proof fn since_one_more<K: Key + Copy + Owned>(uses: History<K>, last: K, key: K) {
+proof fn since_one_more<K: Key + Copy + Owned>(uses: History<K>, last: K, key: K) {
   claim uses.then(last).since(key).keys
     == if last == key { [] } else { uses.since(key).keys + [last] }
-  prove uses.then(last).without_last() == uses
 }
 
 pub proof fn since_only<K: Key + Copy + Owned>(uses: History<K>, key: K, keep: fn(K) -> Bool) {
@@ -32,8 +27,6 @@ pub proof fn since_only<K: Key + Copy + Owned>(uses: History<K>, key: K, keep: f
   if uses.keys.last() is some(last) {
     earlier = uses.without_last()
     since_only(earlier, key, keep)
-    prove uses.keys == earlier.keys + [last]
-    filter_join(earlier.keys, [last], keep)
     filter_join(earlier.since(key).keys, [last], keep)
     since_one_more(earlier.only(keep), last, key)
   }
@@ -63,6 +56,4 @@ pub proof fn count_one_more<K: Key + Copy + Owned>(uses: History<K>, last: K) {
   claim uses.then(last).key_count() == uses.key_count() + Int(not uses.keys.has(last))
   claim uses.then(last).distances()
     == uses.distances() + if uses.keys.has(last) { [uses.distance_of(last)] } else { [] }
-
-  prove uses.then(last).without_last() == uses
 }

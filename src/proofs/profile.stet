@@ -114,8 +114,6 @@ proof fn one_more_size(
     prove knee_before(after, size) == knee_before(before, size)
   } else {
     previous = after.last() else 0
-    prove knee_before(after, size) == previous
-    prove every bin in profile.bins { not (next <= bin.distance < size) }
     if profile.is_knee(size, previous, min_gain) {
       no_knee_between_bins(profile, next, size, previous, min_gain)
       knee_is_past_previous(profile, next, previous, min_gain)

@@ -13,13 +13,10 @@ proof fn rank_gives_distance<K: Key + Copy + Owned>(recency: Recency<K>, key: K)
   places = entries.map(entry => Int(entry.value))
   keys = entries.map(entry => entry.key)
   timeline.rank_counts_positions(recency.timeline, places, position + 1)
-  timeline.rank_steps(recency.timeline, position)
-  prove every other in since.keys { recency.positions.has(other) }
   history.count_by_members(since, keys)
+
+  // The keys that were used since are those with later positions.
   prove every entry in entries { since.keys.has(entry.key) == (entry.value > position) }
-  prove keys.count(other => since.keys.has(other)) == entries.count(entry => entry.value > position)
-  prove places.count(place => place < position + 1)
-    == entries.count(entry => entry.value <= position)
 }
 
 proof fn order_after_use<K: Key + Copy + Owned>(uses: History<K>, last: K) {
@@ -28,8 +25,6 @@ proof fn order_after_use<K: Key + Copy + Owned>(uses: History<K>, last: K) {
       uses.then(last).since(key).keys.has(other)
         == (key != last and (other == last or uses.since(key).keys.has(other)))
     }
-  } by {
-    history.since_one_more(uses, last, key)
   }
 }
 

@@ -93,12 +93,10 @@ proof fn word_counts_gaps(words: [u64], gaps: [Int], at: Size, place: Size) {
   }
 }
 
-pub proof fn rank_steps(timeline: Timeline, position: Int) {
+proof fn rank_steps(timeline: Timeline, position: Int) {
   require 0 <= position
   claim timeline.rank(position + 1)
     == timeline.rank(position) + Int(not timeline.gaps.has(position))
-
-  one_more_gap(timeline.gaps, 0, position)
 }
 
 proof fn rank_never_falls(timeline: Timeline, earlier: Int, later: Int) {
@@ -117,7 +115,6 @@ pub proof fn ranks_keep_order(timeline: Timeline, earlier: Int, later: Int) {
   claim 0 <= timeline.rank(earlier) < timeline.rank(later)
 
   rank_never_falls(timeline, 0, earlier)
-  rank_steps(timeline, earlier)
   rank_never_falls(timeline, earlier + 1, later)
 }
 
@@ -132,8 +129,5 @@ pub proof fn rank_counts_positions(timeline: Timeline, positions: [Int], end: In
   if end > 0 {
     rank_counts_positions(timeline, positions, end - 1)
     pigeonhole_in_range(positions + timeline.gaps, position => position, 0, timeline.next)
-    prove positions.has(end - 1) != timeline.gaps.has(end - 1)
-    one_more_gap(positions, 0, end - 1)
-    rank_steps(timeline, end - 1)
   }
 }
