@@ -1,6 +1,6 @@
 // Rules that span several calls. This file is only here for its proofs, and users can't import it.
 
-import ./reuse { History, MaxKeys, Profile, Profiler, Use }
+import ./reuse { Hashed, History, MaxKeys, Profile, Profiler, Use }
 import ./src/profile as profiles
 
 // Whatever came before, a followed key is a repeat exactly when it has been used already. So a key
@@ -61,7 +61,22 @@ proof fn bins_add_up(profile: Profile, distances: [Int], limit: Int) {
   }
 }
 
-// A generic function is only proved for the types that something gives it.
-pub fn record_text(edit profiler: Profiler<Text>, key: Text) -> Use { profiler.record(key) }
+// A key of a user's own. The claims that are about every key need a hash that can't panic.
+pub data Page { site: Text, number: u64 }
 
-pub fn profile_text(profiler: Profiler<Text>) -> Profile { profiler.profile() }
+pub Page is Hashed {
+  fn hash(self) -> u64 { @site.hash() +% 31 *% @number }
+}
+
+// A generic function is only proved for the types that something gives it. An importer whose own
+// claims rely on the Profiler's proves them again, so these try each kind of key.
+pub fn profile_other_keys(text: Text, byte: u8, list: List<Text>, page: Page) -> [Profile; 4] {
+  [profile_after(text), profile_after(byte), profile_after(list), profile_after(page)]
+}
+
+fn profile_after<K: Key + Copy + Owned + Hashed>(key: K) -> Profile {
+  var profiler = Profiler<K>.new()
+  profiler.record(key)
+  _ = profiler.kept_keys()
+  profiler.profile()
+}

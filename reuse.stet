@@ -119,6 +119,7 @@ pub fn Profiler.record(edit self, key: K) -> ignorable Use {
 
   claim (result is :skipped) == not (old self).follows(key)
   claim (result is :repeat(_)) == (old self).keeps(key)
+  claim if result is not :skipped { (result is :repeat(_)) == earlier.keys.has(key) }
   claim every other: K {
     @keeps(other) == (@follows(other) and (other == key or (old self).keeps(other)))
   }

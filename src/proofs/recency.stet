@@ -42,5 +42,7 @@ proof fn order_after_retain<K: Key + Copy + Owned>(uses: History<K>, kept: Map<K
 pub proof fn size_counts_keys<K: Key + Copy + Owned>(recency: Recency<K>) {
   claim recency.size() == recency.uses.key_count()
 
+  prove every key in recency.uses.keys { recency.positions.has(key) }
+
   history.count_by_members(recency.uses, recency.positions.entry_list().map(entry => entry.key))
 }
