@@ -16,10 +16,14 @@
 5. However many keys I put in, no more are kept than I allowed, and sampling doesn't begin while they
    all fit.
 6. I'm never told to stop at a size where twice the room would still help much.
+7. However many uses I record, memory stays under a limit that depends only on `max_keys` and the size
+   of my keys.
+8. A profile accounts for every use that I recorded.
 
 ## Other rules
-- The rate is always one key in a whole number. It goes from 1 to 9 by ones, and then rises by about an
-  eighth each time, so the sample is often smaller than `max_keys`, and at first only half of it.
+- The rate is always one key in a whole number. It goes from 1 to 9 by ones, and then rises by an
+  eighth each time, rounded up. It stays at the first step where the followed keys fit, so the sample is
+  often smaller than `max_keys`, and at first only half of it.
 - Keys that have the same hash are followed or dropped together.
 - A sampled repeat with `n` followed keys in between is given the distance `(n + 1) * one_in - 1`, but
   never more than the number of uses before it.

@@ -84,25 +84,47 @@ different keys. A long key takes its own size as well. A use took under 10 ns wh
 followed, and about 60 ns when all were, or 360 ns when all of a million were.
 
 ## What's proved
-These hold for any call that returns. Those about keys are checked for Int keys and, apart from the
-second, Text keys.
-- A use is skipped exactly when its key's hash isn't below the cutoff. A key's hash never changes, and
-  the cutoff never rises.
+These hold for any call that returns. Those about keys are proved for Int, u8, Text and `List<Text>`
+keys, and for one record with a hash of its own. The claims are in reuse.stet, src/profile.stet and
+proved.stet, and src/history.stet says what a full scan is.
+
+**Recording**
+- Until sampling begins, `record` returns what a full scan would: `:first` for a new key, and
+  otherwise the number of different keys since its last use.
+- After that, a repeat's distance is that of a scan of the followed keys, scaled as NOTES.md says.
 - `record` returns `:first` only for a key that has never been used, and `:repeat` only for one that
   has.
-- No more than `max_keys` keys are kept between calls. The cutoff only moves for a new key that
-  doesn't fit.
-- `share_within` is the share of the histogram's repeats within that distance. It's between 0 and 1,
-  and never falls as the distance grows.
-- At each knee, the histogram gains at least `min_gain` from the last doubling, and less from the
-  next.
+- A use is skipped exactly when its key's hash isn't below the cutoff. A key's hash never changes, and
+  the cutoff never rises.
+- The cutoff is always at the first of the steps in NOTES.md at which the followed keys fit.
+
+**Memory**
+- No more than `max_keys` keys are kept between calls.
+- The histogram and the table that orders the keys hold at most 21 bytes for each of `max_keys`, plus
+  205,000. That leaves out the map of the keys, spare room in lists, and what a call or a profile takes.
+- The histogram rounds a long distance up by under 0.4%, and never down.
+
+**Profiles**
+- `uses()` is the true number of uses, sampled or not. The bins are in order, and none is empty.
+- A profile is exact just while there have been no more than `max_keys` different keys. Its first uses
+  and bins are then those of a full scan.
+- `share_within` and `share_served` are the share of the histogram's repeats at those distances.
+  `share_within` is between 0 and 1, and never falls as the distance grows.
+- `size_for` serves the share that you asked for, and no smaller size does. It and the shares are none
+  only if there are no repeats.
+- `knees` lists every knee in order, and nothing else. At each, the histogram gains at least `min_gain`
+  from the last doubling, not counting what the previous knee serves, and less from the next.
+
+Shares are compared as F64s. If your own claims rely on the Profiler's, `stet prove` proves those again
+for your keys, whose `hash` then mustn't be able to panic.
 
 ## What's only tested
-- That distances, and a profile's counts, match a full scan before sampling begins. They're compared
-  with one on generated keys and on every run of six uses of four keys, and with known answers for a
-  million keys.
-- That `knees` misses none, against a search of every size, and that `size_for` is the smallest.
-- The estimates from a sample, against exact profiles, and that they account for every use.
+- How a sampled profile divides the uses between first uses and bins, and how close that comes to the
+  exact profile. Nothing is proved about how evenly the hashes spread the keys.
+- The memory that a whole program takes. test/memory.stet allows it to grow by 8 MB through a loop over a
+  hundred million keys.
+- The default values of `max_keys`, `seed` and `min_gain`.
+- That calls return, and don't panic.
 
 Indexes and arithmetic that aren't proved safe are checked at run time, as are the ranges of
 `max_keys` (at least 1), `share` (0 to 1) and `min_gain` (over 0, up to 1). A value outside one panics.
