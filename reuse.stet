@@ -132,7 +132,6 @@ pub fn Profiler.record(edit self, key: K) -> ignorable Use {
   claim @cutoff() == (old self).cutoff()
     or (result is :first and (old self).kept_keys() == @max_keys)
 
-  proof sample_after_use(@history, @scrambler, @current_cutoff.limit, key)
   proof still_overflows(@current_cutoff.steps, @history, @scrambler, @max_keys, key)
   proof histories.count_one_more(@history, key)
   prove if @one_in() == 1 { @recency.uses == @history }

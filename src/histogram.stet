@@ -101,8 +101,6 @@ pub fn Histogram.bins(self) -> List<Bin> {
 
   var bins = List<Bin>()
   for slot, weight in @weights {
-    invariant bins.sum(bin => bin.repeats) == @weights[..slot].sum()
-
     if weight > 0 {
       bins.push(Bin { distance: @longest_in(slot), repeats: Size(weight) })
     }

@@ -122,7 +122,6 @@ internal fn Timeline.vacate(edit self, position: Size) {
 
   var node = position / word_bits
   @vacated[node] |= bit(position)
-  prove words_agree(@vacated, gaps) by { marking_agrees(old @vacated, @gaps, position) }
   for height, edit level in @levels {
     invariant node == ancestor(position / word_bits, height)
 

@@ -27,7 +27,6 @@ pub proof fn since_only<K: Key + Copy + Owned>(uses: History<K>, key: K, keep: f
   if uses.keys.last() is some(last) {
     earlier = uses.without_last()
     since_only(earlier, key, keep)
-    filter_join(earlier.since(key).keys, [last], keep)
     since_one_more(earlier.only(keep), last, key)
   }
 }

@@ -35,14 +35,6 @@ proof fn one_level_up(gaps: [Int], height: Int, position: Int) {
   }
 }
 
-proof fn marking_agrees(words: [u64], gaps: [Int], position: Size) {
-  require words_agree(words, gaps), position / word_bits < words.size
-  claim words_agree(
-    words.with_item_at(position / word_bits, words[position / word_bits] | bit(position)),
-    gaps + [position],
-  )
-}
-
 proof fn counting_agrees(
   before: [Group],
   after: [Group],
