@@ -83,8 +83,9 @@ pub fn Recency.retain(edit self, keep: pure fn(K) -> Bool) {
     }
 
     invariant @timeline.gaps.size
-        + @positions.entry_list().count(entry => _rest.has(entry.key) or keep(entry.key))
-      == @timeline.next
+      == (old @timeline).gaps.size
+        + @positions.entry_list()[..@positions.size - _rest.size()]
+          .count(entry => not keep(entry.key))
 
     if not keep(key) { @timeline.vacate(position) }
   }
