@@ -84,3 +84,25 @@ test "a sample that's short of busy keys doesn't invent a tiny knee" {
     expect knees.first() is some(smallest) and smallest >= 100
   }
 }
+
+// A loop over 500 keys, whose 49,500 repeats are counted before sampling begins, and then enough
+// new keys that only one in about twenty is followed.
+fn loop_and_then_scan() -> List<Int> {
+  List.filled_by(50_000, at => at % 500) + List.filled_by(20_000, at => 10_000 + at)
+}
+
+fn repeats_at(profile: Profile, distance: Int) -> Int {
+  profile.repeats_within(distance) - profile.repeats_within(distance - 1)
+}
+
+// The first seed follows too many of the later loop's keys, and the second too few.
+test "an error in a later loop doesn't change the repeats that were counted exactly" {
+  keys = loop_and_then_scan() + List.filled_by(200_000, at => -1 - at % 1000)
+  expect repeats_at(profile_of(keys, sample_size, each(7, 1)), 499) == 49_500
+}
+
+test "a later busy key's repeats aren't added to those that were counted exactly" {
+  keys = loop_and_then_scan() + List.filled(20_000, -1)
+  profile = profile_of(keys, sample_size, u64(each(0..6)))
+  expect repeats_at(profile, 499) == 49_500 and is_near(profile.repeats_within(100), 20_000)
+}
