@@ -45,3 +45,40 @@ test "repeats that are sooner than the sample can tell rest on one followed key"
   for _ in 0..100 { _ = tally.add_repeat(0, 1) }
   expect tally.profile(10).bins.map(bin => (bin.distance, bin.repeats)) == [(0, 384), (9, 4616)]
 }
+
+type Rate = Int where 2 <= it <= 10
+type Distance = Int where 0 <= it < 20
+type Step = first_uses(u8) | repeats(u8, Distance) | skips(u8)
+
+// Twenty first uses and `count` repeats are exact, and the steps are sampled. The 200 repeats at a
+// distance of 0 keep the number of uses from limiting any other distance.
+fn profile_after(count: Int, distance: Distance, steps: [Step], one_in: Rate) -> Profile {
+  var tally = Tally.new(1000)
+  for _ in 0..20 { tally.add_first_use(1) }
+  for _ in 0..200 { _ = tally.add_repeat(0, 1) }
+  for _ in 0..count { _ = tally.add_repeat(distance, 1) }
+  for step in steps {
+    match step {
+      :first_uses(uses) => for _ in 0..uses { tally.add_first_use(one_in) }
+      :repeats(uses, between) => for _ in 0..uses { _ = tally.add_repeat(between, one_in) }
+      :skips(uses) => for _ in 0..Int(uses) * (one_in - 1) { tally.add_skipped() }
+    }
+  }
+
+  tally.profile(one_in)
+}
+
+test "repeats from before sampling add themselves to a profile, and change nothing else" (
+  count: u16,
+  distance: Distance,
+  steps: List<Step>,
+  one_in: Rate,
+) {
+  without = profile_after(0, distance, steps, one_in)
+  profile = profile_after(count, distance, steps, one_in)
+  expect profile.first_uses == without.first_uses
+  for limit in 0..200 {
+    added = if limit >= distance { Int(count) } else { 0 }
+    expect profile.repeats_within(limit) == without.repeats_within(limit) + added
+  }
+}

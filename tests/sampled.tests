@@ -115,3 +115,29 @@ test "keys that are chosen to have the lowest hash can't overflow a count" {
   expect profiler.cutoff() == 0 and profiler.kept_keys() == 0
   expect profiler.profile().uses() == 5 and profiler.profile().first_uses >= 3
 }
+
+type LoopLength = Int where 1 <= it <= 40
+
+// A loop over some keys, which may overlap those of other phases.
+data Phase { first_key: u8, length: LoopLength, uses: u8 }
+
+test "a profile has every repeat that record returned, at its distance" (
+  max_keys: SmallLimit,
+  seed: u32,
+  phases: List<Phase>,
+) {
+  var profiler = Profiler<Int>.new(max_keys, seed), returned = List<Int>()
+  for phase in phases {
+    for at in 0..Int(phase.uses) {
+      key = Int(phase.first_key) + at % phase.length
+      if profiler.record(key) is :repeat(distance) { returned.push(distance) }
+    }
+  }
+
+  profile = profiler.profile()
+  for distance in Set.of(returned) {
+    // A long distance may have been rounded up.
+    found = profile.repeats_within(distance + distance / 256) - profile.repeats_within(distance - 1)
+    expect found >= returned.count(other => other == distance)
+  }
+}
