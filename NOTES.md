@@ -19,6 +19,8 @@
 7. However many uses I record, memory stays under a limit that depends only on `max_keys` and the size
    of my keys.
 8. A profile accounts for every use that I recorded.
+9. What was really seen is never corrected. A profile has every repeat that `record` returned, and those
+   from before sampling began add just themselves to it.
 
 ## Other rules
 - The rate is always one key in a whole number. It goes from 1 to 9 by ones, and then rises by an
@@ -28,8 +30,8 @@
 - A sampled repeat with `n` followed keys in between is given the distance `(n + 1) * one_in - 1`, but
   never more than the number of uses before it.
 - A profile's bins round a distance of `max_keys` or more up, by under 0.4%.
-- A sampled profile is corrected to agree with the true number of uses, so its bins aren't just the sum
-  of what `record` returned, and a later profile may have fewer repeats in a bin than an earlier one.
+- A sampled profile adds an estimate of the skipped uses, corrected to agree with their true number. So
+  a later profile may have fewer repeats in a bin than an earlier one.
 - For a knee, the last doubling is from half its size, rounded down, or from the previous knee if that's
   larger.
 - The same keys, limit and seed always give the same profile.

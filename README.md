@@ -100,8 +100,8 @@ proved.stet, and src/history.stet says what a full scan is.
 
 **Memory**
 - No more than `max_keys` keys are kept between calls.
-- The histogram and the table that orders the keys hold at most 21 bytes for each of `max_keys`, plus
-  205,000. That leaves out the map of the keys, spare room in lists, and what a call or a profile takes.
+- The histograms and the table that orders the keys hold at most 37 bytes for each of `max_keys`, plus
+  410,000. That leaves out the map of the keys, spare room in lists, and what a call or a profile takes.
 - The histogram rounds a long distance up by under 0.4%, and never down.
 
 **Profiles**

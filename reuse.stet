@@ -51,9 +51,9 @@ pub type Profiler<K: Key + Copy + Owned + Hashed> {
   // The cutoff is at the first of its steps where the keys fit.
   claim overflows_before(@current_cutoff.steps, @history, @scrambler, @max_keys)
   claim @tally.use_count() == @history.keys.size
-  claim @tally.scaled_repeats.exact_below == @max_keys and @recency.is_sized_for(@max_keys)
+  claim @tally.seen.exact_below == @max_keys and @recency.is_sized_for(@max_keys)
   // Apart from the map of the keys, these are all that grows. Spare room in a list isn't counted.
-  claim @recency.timeline.bytes() + @tally.scaled_repeats.bytes() <= 21 * @max_keys + 205_000
+  claim @recency.timeline.bytes() + @tally.bytes() <= 37 * @max_keys + 410_000
   claim if @current_cutoff.one_in == 1 {
     @tally.matches(@history.key_count(), @history.distances())
   }

@@ -39,6 +39,14 @@ pub fn Histogram.add(edit self, distance: Size, weight: Weight) {
   @weights[slot] += weight
 }
 
+// Adds all the weight of another histogram that has the same slots.
+pub fn Histogram.add_all(edit self, other: Histogram) {
+  require other.exact_below == @exact_below
+
+  if other.weights.size > @weights.size { @weights.grow_to(other.weights.size, 0) }
+  for slot, weight in other.weights { @weights[slot] += weight }
+}
+
 pub fn Histogram.total(self) -> Weight { @weights.sum() }
 
 pub fn Histogram.scale_to(edit self, new_total: Size) { scale(edit @weights, new_total) }

@@ -33,17 +33,18 @@ test bins_with_uses {
   7000 => [(49, 1500), (99, 1500)]
   9000 => [(9, 1200), (49, 1900), (99, 1900)]
   5250 => [(49, 250), (99, 1000)]
-  4500 => [(99, 500)]
-  1000 => [(99, 200)]
+  4500 => [(49, 100), (99, 400)]
+  1000 => [(49, 100), (99, 100)]
 }
 
-// One followed key stands for ten, so chance explains 3 * 100 * sqrt(9 / 10) more of these repeats.
+// These repeats stand for 100 skipped ones, which are 111 uses at one in ten. One followed key
+// stands for ten, so chance explains 3 * 111 * sqrt(9 / 10) more.
 test "repeats that are sooner than the sample can tell rest on one followed key" {
   var tally = Tally.new(1000)
   for _ in 0..8500 { tally.add_skipped() }
   for _ in 0..400 { tally.add_first_use(10) }
-  for _ in 0..100 { _ = tally.add_repeat(0, 1) }
-  expect tally.profile(10).bins.map(bin => (bin.distance, bin.repeats)) == [(0, 384), (9, 4616)]
+  for _ in 0..100 { _ = tally.add_repeat(0, 2) }
+  expect tally.profile(10).bins.map(bin => (bin.distance, bin.repeats)) == [(1, 515), (9, 4485)]
 }
 
 type Rate = Int where 2 <= it <= 10
