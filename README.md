@@ -108,6 +108,7 @@ proved.stet, and src/history.stet says what a full scan is.
 - `uses()` is the true number of uses, sampled or not. The bins are in order, and none is empty.
 - A profile is exact just while there have been no more than `max_keys` different keys. Its first uses
   and bins are then those of a full scan.
+- A sampled profile still has every repeat that `record` returned at a distance under `max_keys`.
 - `share_within` and `share_served` are the share of the histogram's repeats at those distances.
   `share_within` is between 0 and 1, and never falls as the distance grows.
 - `size_for` serves the share that you asked for, and no smaller size does. It and the shares are none
@@ -119,8 +120,10 @@ Shares are compared as F64s. If your own claims rely on the Profiler's, `stet pr
 for your keys, whose `hash` then mustn't be able to panic.
 
 ## What's only tested
-- How a sampled profile divides the uses between first uses and bins, and how close that comes to the
-  exact profile. Nothing is proved about how evenly the hashes spread the keys.
+- How a sampled profile divides the skipped uses between first uses and bins, and how close that comes
+  to the exact profile. Nothing is proved about how evenly the hashes spread the keys.
+- That a sampled profile keeps the repeats at `max_keys` or more, and that the repeats from before
+  sampling began have no part in its estimate.
 - The memory that a whole program takes. test/memory.stet allows it to grow by 8 MB through a loop over a
   hundred million keys.
 - The default values of `max_keys`, `seed` and `min_gain`.

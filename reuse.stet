@@ -85,6 +85,7 @@ pub fn Profiler.new(max_keys: MaxKeys = default_max_keys, seed: u64 = 0) -> Prof
   claim result.max_keys == max_keys and result.kept_keys() == 0
   claim every key: K { result.follows(key) and not result.keeps(key) }
   claim result.history.keys.is_empty() and result.one_in() == 1
+  claim every distance: Int { result.times_returned(distance) == 0 }
 
   Profiler {
     max_keys,
@@ -115,6 +116,11 @@ pub fn Profiler.record(edit self, key: K) -> ignorable Use {
   // After that, a scan of the followed keys is scaled up.
   claim if result is :repeat(distance) {
     distance == min((followed.distance_of(key) + 1) * (old self).one_in() - 1, earlier.keys.size)
+  }
+
+  claim every distance in 0..@max_keys {
+    @times_returned(distance)
+      == (old self).times_returned(distance) + Int(result is :repeat(found) and found == distance)
   }
 
   claim (result is :skipped) == not (old self).follows(key)
@@ -204,6 +210,11 @@ pub fn Profiler.profile(self) -> Profile {
     }
   }
 
+  // No correction takes away a repeat that was really seen.
+  claim every distance in 0..@max_keys {
+    profiles.repeats_at(result.bins, distance) >= @times_returned(distance)
+  }
+
   prove sample_of(@history, @scrambler, sampling.limit_after(0)) == @history
   proof recencies.size_counts_keys(@recency)
   @tally.profile(@current_cutoff.one_in)
@@ -235,6 +246,9 @@ pub spec fn Profiler.keeps(self, key: K) -> Bool { @recency.has(key) }
 
 // One key in this many is followed. It's 1 until sampling begins.
 pub spec fn Profiler.one_in(self) -> Int { @current_cutoff.one_in }
+
+// How many times `record` has returned this distance, if it's under `max_keys`.
+pub spec fn Profiler.times_returned(self, distance: Int) -> Int { @tally.seen.weight_in(distance) }
 
 // The uses so far of the keys whose hashes are below this cutoff.
 pub spec fn Profiler.sample_below(self, cutoff: Int) -> History<K> {

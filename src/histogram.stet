@@ -28,10 +28,15 @@ pub spec fn Histogram.weight_in(self, slot: Int) -> Int {
 
 pub fn Histogram.add(edit self, distance: Size, weight: Weight) {
   claim @exact_below == old @exact_below and @weights.sum() == (old @weights).sum() + weight
-  claim if distance < @exact_below {
-    @is_exact() == (old self).is_exact() and every slot: Int {
-      @weight_in(slot) == (old self).weight_in(slot) + if slot == distance { weight } else { 0 }
-    }
+  claim if distance < @exact_below { @is_exact() == (old self).is_exact() }
+  claim every slot in 0..@exact_below {
+    @weight_in(slot) == (old self).weight_in(slot) + if slot == distance { weight } else { 0 }
+  }
+
+  // A long distance goes in the slot that `rounding_is_close` is about.
+  spec chosen = (old self).slot_for(distance)
+  claim every slot: Int {
+    @weight_in(slot) == (old self).weight_in(slot) + if slot == chosen { weight } else { 0 }
   }
 
   slot = @slot_for(distance)
@@ -42,6 +47,10 @@ pub fn Histogram.add(edit self, distance: Size, weight: Weight) {
 // Adds all the weight of another histogram that has the same slots.
 pub fn Histogram.add_all(edit self, other: Histogram) {
   require other.exact_below == @exact_below
+
+  claim every slot: Int {
+    @weight_in(slot) == (old self).weight_in(slot) + other.weight_in(slot)
+  }
 
   if other.weights.size > @weights.size { @weights.grow_to(other.weights.size, 0) }
   for slot, weight in other.weights { @weights[slot] += weight }
@@ -107,8 +116,12 @@ pub fn Histogram.bins(self) -> List<Bin> {
     every distance: Int { repeats_at(result, distance) == @weight_in(distance) }
   }
 
+  claim every slot, weight in @weights { repeats_at(result, @longest_in(slot)) >= weight }
+
   var bins = List<Bin>()
   for slot, weight in @weights {
+    invariant every done in 0..slot { repeats_at(bins, @longest_in(done)) >= @weights[done] }
+
     if weight > 0 {
       bins.push(Bin { distance: @longest_in(slot), repeats: Size(weight) })
     }

@@ -68,6 +68,10 @@ pub fn Tally.add_repeat(edit self, followed_between: Size, one_in: OneIn) -> Siz
     }
   }
 
+  claim every distance in 0..@seen.exact_below {
+    @seen.weight_in(distance) == (old @seen).weight_in(distance) + Int(distance == result)
+  }
+
   // The key itself is scaled up too. Otherwise a hundred busy keys, of which one is followed, would
   // seem to need room for just one.
   distance = @possible_distance(i128(followed_between + 1) * one_in - 1)
@@ -91,6 +95,10 @@ pub fn Tally.profile(self, one_in: OneIn) -> Profile {
     result.first_uses == @seen_first_uses and every distance: Int {
       repeats_at(result.bins, distance) == @seen.weight_in(distance)
     }
+  }
+
+  claim every distance in 0..@seen.exact_below {
+    repeats_at(result.bins, distance) >= @seen.weight_in(distance)
   }
 
   if one_in == 1 { return profiles.of_bins(1, @seen_first_uses, @seen.bins()) }
