@@ -36,3 +36,9 @@ test "a list's hash depends on its length and its order" {
   lists: List<List<Int>> = [[], [0], [0, 0], [1], [0, 1], [1, 0], [1, 1]]
   expect Set.of(lists.map(list => list.hash())).size == lists.size
 }
+
+test "a long key's hash depends on every part of it" {
+  lists = List.filled_by(200, odd_one => List.filled_by(200, at => Int(at == odd_one)))
+  expect Set.of(lists.map(list => list.hash())).size == lists.size
+  expect Set.of(lists.map(list => "{list}".hash())).size == lists.size
+}
