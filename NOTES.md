@@ -6,10 +6,21 @@
 - SPEC.md doesn't say how memory is measured. Here the limit is a number of keys. The keys themselves
   are kept, so that two with the same hash can't spoil an exact distance, and so a long key takes
   more room than a short one.
+- Must a profile stand up to people who choose keys to mislead it? Here it needn't. A million different
+  lists that were made to share a hash showed as 983,615 repeats, with a secret seed. Hashing with the
+  seed would stop that, but would change `Hashed` for every importer, and be slower.
+- SPEC.md doesn't say how close a sampled profile must be. Are these two errors acceptable?
+  - A few busy keys with under about 2.5% of the uses are usually missed. Five million new keys and then
+    100,000 uses of a hundred others showed no repeats at all, for six seeds in ten. A tighter margin
+    for chance would miss fewer, but would sometimes show repeats where there are none.
+  - There's one correction for all the uses since sampling began. After a loop over 17,000 keys and a
+    million new ones, a busy key's 17% of the repeats showed as about 9%. Correcting at each rate might
+    help, but each correction would rest on fewer keys.
 
 ## Rules that must always hold
 1. Until sampling begins, every distance is the one that a full scan of my keys would give.
-2. A key's first use is counted apart, and never passes for a repeat.
+2. A key's first use is counted apart, and never passes for a repeat. A skipped use can only be estimated
+   to be one or the other.
 3. Whether a key is followed depends only on its hash and the current cutoff. The cutoff never rises,
    so a key that was dropped can't come back looking new.
 4. The share of repeats never falls as the distance grows, and stays between none and all.

@@ -73,11 +73,15 @@ distances from 10,000 up.
 
 - A size is uncertain by about `sqrt(one_in / size)` of itself. So shares and knees at sizes under
   `100 * one_in` are rough, and sizes under `one_in` can't be told apart.
-- If repeats are both rare and mostly of a few keys, as in the last row, raise `max_keys` or compare
-  some seeds.
+- If repeats are both rare and mostly of a few keys, as in the last row, raise `max_keys`. With the
+  default limit, a few keys that have under about 2.5% of the uses can be missed altogether, and their
+  repeats taken for first uses. Most seeds miss them alike, so seeds that agree may still be wrong.
+- If the pattern of use changes after sampling begins, an error in a later pattern can be put down to an
+  earlier one. That has moved a share by 9 points, so use a new profiler for each pattern if you can.
 - Where each doubling gains close to `min_gain`, a small error can add a knee or remove one.
-- The hashes aren't cryptographic. If people who choose the keys might want to skew the sample, use a
-  seed that they don't know.
+- The hashes aren't cryptographic. A secret seed hides which keys are followed, but anyone can make
+  many Texts or Lists that share a hash under every seed, and their first uses then pass for repeats. If
+  people who choose the keys might do that, record a keyed hash of each, such as `siphash.siphash` gives.
 
 With Int keys and the default limit, a whole test program stayed at 1.4 MB through two billion
 different keys. A long key takes its own size as well. A use took under 10 ns when few keys were
