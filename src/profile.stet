@@ -117,6 +117,41 @@ pub fn Profile.size_for(self, share: F64) -> Size? {
   if bins_needed == 0 { 0 } else { @bins[bins_needed - 1].distance + 1 }
 }
 
+// The repeats that a size serves, as a share of all the uses.
+pub spec fn Profile.uses_share(self, size: Int) -> F64 {
+  F64(@repeats_between(0, size)) / F64(@uses())
+}
+
+// Returns the share of all uses that would find their key among the `size` most recently used,
+// which no first use does. It's none if there are no uses.
+pub fn Profile.share_of_uses_served(self, size: Size) -> F64? {
+  claim (result is none) == (@uses() == 0)
+  claim if result is some(share) { share == @uses_share(size) }
+
+  if @uses() == 0 { none } else { @share_of_uses(@repeats_within(size - 1)) }
+}
+
+// Returns the smallest size that serves at least this share of all uses. It's none if no size does,
+// or there are no uses.
+pub fn Profile.size_for_share_of_uses(self, share: F64) -> Size? {
+  require 0.0 <= share <= 1.0
+
+  claim if @uses() == 0 { result is none }
+  claim if @uses() > 0 and result is none {
+    every size: Size { @uses_share(size) < share }
+  }
+
+  claim if result is some(size) { @uses_share(size) >= share }
+  claim if result is some(size) {
+    every smaller in 0..size { @uses_share(smaller) < share }
+  }
+
+  if @uses() == 0 { return none }
+  bins_needed = @totals.partition_point(total => @share_of_uses(total) < share)
+  if bins_needed > @bins.size { return none }
+  if bins_needed == 0 { 0 } else { @bins[bins_needed - 1].distance + 1 }
+}
+
 // Returns the sizes where more room stops helping much, from the smallest. At each, the last
 // doubling of the room served at least `min_gain` more of the repeats, and the next one wouldn't.
 // What a smaller knee already serves doesn't count toward a larger one.
@@ -194,6 +229,8 @@ fn Profile.gain(self, smaller: Int, larger: Int) -> F64 {
 }
 
 fn Profile.share_of(self, repeats: Int) -> F64 { F64(repeats) / F64(@repeats()) }
+
+fn Profile.share_of_uses(self, repeats: Int) -> F64 { F64(repeats) / F64(@uses()) }
 
 pub proof fn share_never_falls(profile: Profile, near: Int, far: Int) {
   require near <= far

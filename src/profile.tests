@@ -7,14 +7,14 @@ fn profile_of(counts: [(Int, Int)]) -> Profile {
 }
 
 // Makes a profile from any list, by taking each distance as the gap after the previous one.
-fn drawn_profile(steps: [(u8, u8)]) -> Profile {
+fn drawn_profile(steps: [(u8, u8)], first_uses: Size = 0) -> Profile {
   var bins = List<Bin>(), distance = -1
   for (gap, repeats) in steps {
     distance += 1 + Int(gap) / 8
     bins.push(Bin { distance, repeats: 1 + Int(repeats) })
   }
 
-  of_bins(1, 0, bins)
+  of_bins(1, first_uses, bins)
 }
 
 test "the share within a distance includes that distance" {
@@ -44,6 +44,36 @@ test "the size for a share serves it, and one less doesn't" (steps: List<(u8, u8
   expect profile.share_served(size) is some(served) and served >= share
   if size > 0 {
     expect profile.share_served(size - 1) is some(less) and less < share
+  }
+}
+
+test "the share of all uses rises with the size, and stays within that of the repeats" (
+  steps: List<(u8, u8)>,
+  first_uses: u16,
+) {
+  profile = drawn_profile(steps + [(0, 0)], first_uses)
+  var previous = 0.0
+  for size in 0..=32 * steps.size + 1 {
+    share = profile.share_of_uses_served(size) else panic("there's a use")
+    expect profile.share_served(size) is some(of_repeats) and previous <= share <= of_repeats
+    previous = share
+  }
+
+  expect previous == F64(profile.repeats()) / F64(profile.repeats() + first_uses)
+}
+
+test "the size for a share of all uses matches a search of every size" (
+  steps: List<(u8, u8)>,
+  first_uses: u8,
+  part: u8,
+) {
+  profile = drawn_profile(steps, first_uses)
+  shares = List.filled_by(32 * steps.size + 1, size => profile.share_of_uses_served(size))
+
+  // The last of these is met exactly.
+  for wanted in [0.0, 1.0, F64(part) / 255.0, shares[Int(part) % shares.size] else 0.5] {
+    expect profile.size_for_share_of_uses(wanted)
+      == shares.find_where(share => share is some(served) and served >= wanted)
   }
 }
 

@@ -39,6 +39,25 @@ test "a morning at a workbench" {
   expect profile.share_within(1) == 0.5
 }
 
+test "the share of all uses counts first uses as not served" {
+  var profiler = Profiler<Text>.new()
+  expect profiler.profile().share_of_uses_served(5) is none
+  expect profiler.profile().size_for_share_of_uses(0.0) is none
+
+  for tool in ["saw", "drill"] { profiler.record(tool) }
+  early = profiler.profile()
+  expect early.share_of_uses_served(5) == 0.0
+  expect early.size_for_share_of_uses(0.0) == 0 and early.size_for_share_of_uses(0.1) is none
+
+  for tool in "saw file file drill saw".words() { profiler.record(tool) }
+  profile = profiler.profile()
+  for (size, served) in [(0, 0.0), (1, 1.0), (2, 2.0), (3, 4.0), (100, 4.0)] {
+    expect profile.share_of_uses_served(size) == served / 7.0
+  }
+
+  expect [0.0, 0.5, 0.6].map(share => profile.size_for_share_of_uses(share)) == [0, 3, none]
+}
+
 test "no uses give an empty profile" {
   profile = Profiler<Int>.new().profile()
   expect profile.first_uses == 0 and profile.bins.is_empty() and profile.share_within(9) is none
