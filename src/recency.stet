@@ -95,6 +95,31 @@ pub fn Recency.retain(edit self, keep: pure fn(K) -> Bool) {
   @uses = proof_only(@uses.only(key => @positions.has(key)))
 }
 
+// Returns each key's slot, from the latest key to the oldest. The slots are numbered from 0, and a
+// new key takes the next.
+pub fn Recency.slots_from_latest(self) -> List<Size> {
+  var slots: List<Size> = List.filled(@size(), 0)
+  for slot in 0..@size() {
+    slots[@size() - 1 - @timeline.occupied_before(@positions.value_at(slot))] = slot
+  }
+
+  slots
+}
+
+// Forgets the key in this slot if every other key has been used since, and says whether it did. The
+// key in the last slot then moves into this one.
+pub fn Recency.forget_if_oldest(edit self, slot: Size) -> Bool {
+  require slot < @size()
+
+  position = @positions.value_at(slot)
+  if @timeline.occupied_before(position) > 0 { return false }
+  oldest = @positions.key_at(slot)
+  @timeline.vacate(position)
+  @positions.swap_remove(oldest)
+  @uses = proof_only(@uses.only(key => @positions.has(key)))
+  true
+}
+
 // Closes the gaps in the timeline, which keeps its length in proportion to the number of keys.
 fn Recency.renumber(edit self) {
   claim @size() == (old self).size() and every key: K { @has(key) == (old self).has(key) }

@@ -19,3 +19,12 @@ test "a forgotten key isn't counted, and is new if it returns" {
   recency.retain(key => key % 2 == 1)
   expect recency.size() == 3 and recency.touch(1) == 2 and recency.touch(2) is none
 }
+
+test "only the oldest key is forgotten by its slot, which the last key then takes" {
+  var recency = Recency<Text>.new()
+  for key in ["a", "b", "c", "a", "d"] { _ = recency.touch(key) }
+  expect recency.slots_from_latest() == [3, 0, 2, 1]
+  expect not recency.forget_if_oldest(0) and recency.forget_if_oldest(1)
+  expect recency.slots_from_latest() == [1, 0, 2]
+  expect recency.touch("c") == 2 and recency.touch("b") is none
+}
