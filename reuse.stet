@@ -6,6 +6,8 @@
 //
 // That number of keys is the repeat's distance. A profiler follows every key until it has too many,
 // and from then on follows those whose hashes are under a cutoff, which it lowers as it needs to.
+// Given a near size, it also holds that many of the latest keys, so that shorter distances stay
+// exact.
 
 pub module
 
@@ -17,6 +19,7 @@ import ./src/recency as recencies
 import ./src/recency { Recency }
 import ./src/sampling { Cutoff, Scrambler }
 import ./src/tally { Tally }
+import ./src/window { Window }
 
 pub type Profile = profiles.Profile
 pub type Bin = profiles.Bin
@@ -31,7 +34,8 @@ pub type MaxKeys = Size where it >= 1
 pub const default_max_keys = 16_384
 
 // What one use turned out to be. A repeat holds its distance, which is an estimate once sampling
-// has begun. A use is skipped if its key isn't followed.
+// has begun, unless it's under the near size. A use is skipped if its key isn't followed and it
+// isn't a near repeat.
 pub type Use = first | repeat(Size) | skipped
 
 pub type Profiler<K: Key + Copy + Owned + Hashed> {
@@ -39,6 +43,7 @@ pub type Profiler<K: Key + Copy + Owned + Hashed> {
   scrambler: Scrambler,
   current_cutoff: Cutoff,
   recency: Recency<K>,
+  window: Window<K>,
   tally: Tally,
   // Every use that has been recorded. It's only there for proofs, and takes no memory.
   pub readonly history: ProofOnly<History<K>>,
@@ -79,9 +84,16 @@ spec fn overflows_before<K: Key + Copy + Owned + Hashed>(
   }
 }
 
-// Returns a profiler that's exact for up to `max_keys` different keys, and never keeps more. Memory
-// is only taken as keys arrive. Each seed chooses another sample.
-pub fn Profiler.new(max_keys: MaxKeys = default_max_keys, seed: u64 = 0) -> Profiler<K> {
+// Returns a profiler that's exact for up to `max_keys` different keys, and never follows more.
+// Memory is only taken as keys arrive. Each seed chooses another sample. Distances under
+// `near_size` are always exact, which takes room for that many more keys.
+pub fn Profiler.new(
+  max_keys: MaxKeys = default_max_keys,
+  seed: u64 = 0,
+  near_size: Size = 0,
+) -> Profiler<K> {
+  require near_size <= max_keys
+
   claim result.max_keys == max_keys and result.kept_keys() == 0
   claim every key: K { result.follows(key) and not result.keeps(key) }
   claim result.history.keys.is_empty() and result.one_in() == 1
@@ -92,7 +104,8 @@ pub fn Profiler.new(max_keys: MaxKeys = default_max_keys, seed: u64 = 0) -> Prof
     scrambler: Scrambler.new(seed),
     current_cutoff: Cutoff.new(),
     recency: Recency.new(),
-    tally: Tally.new(max_keys),
+    window: Window.new(near_size),
+    tally: Tally.new(max_keys, near_size),
     history: proof_only(History {}),
   }
 }
@@ -144,6 +157,13 @@ pub fn Profiler.record(edit self, key: K) -> ignorable Use {
 
   is_followed = @follows(key)
   @history = proof_only(@history.then(key))
+  if @window.touch(key) is some(distance) {
+    // The sample needs this use too, since it comes between the uses of other keys.
+    if is_followed { _ = @recency.touch(key) }
+    @tally.add_near_repeat(distance)
+    return :repeat(distance)
+  }
+
   if not is_followed {
     @tally.add_skipped()
     return :skipped
@@ -220,7 +240,7 @@ pub fn Profiler.profile(self) -> Profile {
   @tally.profile(@current_cutoff.one_in)
 }
 
-// Says whether a use of this key would be looked at now.
+// Says whether this key is in the sample now. A near repeat is reported even if it isn't.
 pub fn Profiler.follows(self, key: K) -> Bool {
   claim result == (@hash_of(key) < @cutoff())
 
@@ -233,7 +253,7 @@ pub fn Profiler.hash_of(self, key: K) -> Hash { @scrambler.scramble(key.hash()) 
 // The keys whose hashes are below this are followed. It starts at 2^56, which is above them all.
 pub fn Profiler.cutoff(self) -> Size { @current_cutoff.limit }
 
-// Returns how many keys are being kept.
+// Returns how many followed keys are being kept. Up to the near size more are held besides.
 pub fn Profiler.kept_keys(self) -> Size {
   claim result <= @max_keys
   claim result == @sample_below(@cutoff()).key_count() by { recencies.size_counts_keys(@recency) }
@@ -241,7 +261,7 @@ pub fn Profiler.kept_keys(self) -> Size {
   @recency.size()
 }
 
-// Whether the profiler remembers this key.
+// Whether the sample has this key.
 pub spec fn Profiler.keeps(self, key: K) -> Bool { @recency.has(key) }
 
 // One key in this many is followed. It's 1 until sampling begins.

@@ -9,9 +9,12 @@ pub data Bin { distance: Size, repeats: Size }
 
 // What a profiler had seen at one moment. Later uses don't change it.
 pub type Profile {
-  // One key in this many was being followed. Unless that's 1, the counts and distances are
-  // estimates, and sizes closer together than this can't be told apart.
+  // One key in this many was being followed. Unless that's 1, the first uses and the distances of
+  // `near_size` or more are estimates, and sizes there that are closer together than this can't be
+  // told apart.
   pub readonly one_in: Int,
+  // The repeats at distances under this are exact, sampled or not.
+  pub readonly near_size: Size,
   pub readonly first_uses: Size,
   // The histogram, from the shortest distance to the longest.
   pub readonly bins: List<Bin>,
@@ -32,17 +35,28 @@ pub spec fn repeats_at(bins: [Bin], distance: Int) -> Int {
   bins.sum(bin => if bin.distance == distance { bin.repeats } else { 0 })
 }
 
-internal fn of_bins(one_in: Int, first_uses: Size, take bins: List<Bin>) -> Profile {
+internal fn of_bins(
+  one_in: Int,
+  first_uses: Size,
+  take bins: List<Bin>,
+  near_size: Size = 0,
+) -> Profile {
   proved require is_ascending(bins)
 
   claim result.one_in == one_in and result.first_uses == first_uses and result.bins == bins
+  claim result.near_size == near_size
 
   var totals: List<Size> = [0]
   for at, bin in bins { totals.push(totals[at] + bin.repeats) }
-  Profile { one_in, first_uses, bins, totals }
+  Profile { one_in, near_size, first_uses, bins, totals }
 }
 
 pub fn Profile.is_exact(self) -> Bool { @one_in == 1 }
+
+// Says whether the number of repeats that this size serves is exact, and so its share of all uses.
+// Shares of the repeats, their sizes and the knees also rest on the total of repeats, which is an
+// estimate unless the whole profile is exact.
+pub fn Profile.is_exact_at(self, size: Size) -> Bool { @is_exact() or size <= @near_size }
 
 pub fn Profile.repeats(self) -> Size {
   claim result == @bins.sum(bin => bin.repeats)

@@ -10,24 +10,29 @@ import ./sampling { OneIn }
 const tolerated_errors = 3.0
 
 pub type Tally {
+  // Every repeat at a distance under this is seen, so the estimate has nothing to add there.
+  pub readonly near_size: Size,
   // Each use is in exactly one of these counts.
   skipped: Size = 0,
   pub readonly seen_first_uses: Size = 0,
   seen_repeats: Size = 0,
-  // How many of the seen repeats came before sampling began.
+  // How many of the seen repeats were near, or came before sampling began.
   exact_repeats: Size = 0,
   // The seen repeats, by distance. No correction touches these.
   pub readonly seen: Histogram,
-  // Each followed use stands for `one_in - 1` skipped ones, at the rate when it was made, so
-  // nothing has to be rescaled when the cutoff is lowered. These are those first uses and repeats.
+  // Each followed use that isn't near stands for `one_in - 1` skipped ones, at the rate when it was
+  // made, so nothing has to be rescaled when the cutoff is lowered. These are those first uses and
+  // repeats.
   unseen_first_uses: Weight = 0,
   pub readonly unseen: Histogram,
 }
   claim @unseen.exact_below == @seen.exact_below
   claim @seen.weights.sum() == @seen_repeats
 
-pub fn Tally.new(exact_below: Size) -> Tally {
-  Tally { seen: Histogram.new(exact_below), unseen: Histogram.new(exact_below) }
+pub fn Tally.new(exact_below: Size, near_size: Size = 0) -> Tally {
+  require near_size <= exact_below
+
+  Tally { near_size, seen: Histogram.new(exact_below), unseen: Histogram.new(exact_below) }
 }
 
 // `uses`, for claims, where the sum has no limit.
@@ -55,11 +60,23 @@ pub fn Tally.add_first_use(edit self, one_in: OneIn) {
   @unseen_first_uses += one_in - 1
 }
 
-// Adds a repeat that had `followed_between` followed keys since its last use, and returns its
-// distance among all the keys.
+// Adds a repeat at its true distance. It stands only for itself, even if its key is followed.
+pub fn Tally.add_near_repeat(edit self, distance: Size) {
+  require distance < @near_size
+
+  @seen_repeats += 1
+  @exact_repeats += 1
+  @seen.add(distance, 1)
+}
+
+// Adds a repeat that isn't near, and had `followed_between` followed keys since its last use.
+// Returns its distance among all the keys.
 pub fn Tally.add_repeat(edit self, followed_between: Size, one_in: OneIn) -> Size {
-  claim if one_in == 1 and followed_between <= (old self).uses() { result == followed_between }
-  claim result == min((followed_between + 1) * one_in - 1, (old self).use_count())
+  claim if one_in == 1 and @near_size <= followed_between <= (old self).uses() {
+    result == followed_between
+  }
+
+  claim result == max(min((followed_between + 1) * one_in - 1, (old self).use_count()), @near_size)
   claim @use_count() == (old self).use_count() + 1
   claim @seen_first_uses == old @seen_first_uses and @seen.exact_below == old @seen.exact_below
   claim if (old self).is_exact() and one_in == 1 and result < @seen.exact_below {
@@ -81,8 +98,11 @@ pub fn Tally.add_repeat(edit self, followed_between: Size, one_in: OneIn) -> Siz
   distance
 }
 
-// However unlucky the sample, no more keys can have come between than there have been uses.
-fn Tally.possible_distance(self, scaled: i128) -> Size { Size(min(scaled, @uses())) }
+// However unlucky the sample, no more keys can have come between than there have been uses. And
+// with fewer than the near size, the repeat would have been near.
+fn Tally.possible_distance(self, scaled: i128) -> Size {
+  max(Size(min(scaled, @uses())), @near_size)
+}
 
 // Adds up what was seen and an estimate of the rest. Only the skipped uses are in doubt.
 pub fn Tally.profile(self, one_in: OneIn) -> Profile {
@@ -101,11 +121,13 @@ pub fn Tally.profile(self, one_in: OneIn) -> Profile {
     repeats_at(result.bins, distance) >= @seen.weight_in(distance)
   }
 
-  if one_in == 1 { return profiles.of_bins(1, @seen_first_uses, @seen.bins()) }
+  if one_in == 1 {
+    return profiles.of_bins(1, @seen_first_uses, @seen.bins(), @near_size)
+  }
 
   var histogram = @skipped_repeats(one_in)
   histogram.add_all(@seen)
-  profiles.of_bins(one_in, Size(@uses() - histogram.total()), histogram.bins())
+  profiles.of_bins(one_in, Size(@uses() - histogram.total()), histogram.bins(), @near_size)
 }
 
 // Estimates which of the skipped uses were repeats. What the sample stands for seldom adds up to

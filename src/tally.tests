@@ -83,3 +83,27 @@ test "repeats from before sampling add themselves to a profile, and change nothi
     expect profile.repeats_within(limit) == without.repeats_within(limit) + added
   }
 }
+
+// The same sample as `tally_with_uses`, with a near size of 60.
+fn bins_past_near_size(uses: Int, near_repeats: Int) -> List<(Int, Int)> {
+  var tally = Tally.new(1000, 60)
+  for _ in 0..uses - 600 { tally.add_skipped() }
+  for _ in 0..400 { tally.add_first_use(10) }
+  for _ in 0..near_repeats { tally.add_near_repeat(59) }
+  for at in 0..200 {
+    _ = tally.add_repeat(if at < 100 { 4 } else { 9 }, 10)
+  }
+
+  tally.profile(10).bins.map(bin => (bin.distance, bin.repeats))
+}
+
+// No correction reaches under the near size, and the near repeats don't widen the margin for
+// chance.
+test bins_past_near_size {
+  6000, 0      => [(60, 1000), (99, 1000)]
+  6990, 7      => [(59, 7), (60, 1165), (99, 1165)]
+  7000, 50_000 => [(59, 50_000), (60, 1500), (99, 1500)]
+  9000, 0      => [(60, 3100), (99, 1900)]
+  5250, 50_000 => [(59, 50_000), (60, 250), (99, 1000)]
+  1000, 7      => [(59, 7), (60, 100), (99, 100)]
+}

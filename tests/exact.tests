@@ -40,7 +40,7 @@ test "a morning at a workbench" {
 }
 
 test "the share of all uses counts first uses as not served" {
-  var profiler = Profiler<Text>.new()
+  var profiler = Profiler<Text>.new(near_size: each(0, 2))
   expect profiler.profile().share_of_uses_served(5) is none
   expect profiler.profile().size_for_share_of_uses(0.0) is none
 
@@ -52,7 +52,7 @@ test "the share of all uses counts first uses as not served" {
   for tool in "saw file file drill saw".words() { profiler.record(tool) }
   profile = profiler.profile()
   for (size, served) in [(0, 0.0), (1, 1.0), (2, 2.0), (3, 4.0), (100, 4.0)] {
-    expect profile.share_of_uses_served(size) == served / 7.0
+    expect profile.share_of_uses_served(size) == served / 7.0 and profile.is_exact_at(size)
   }
 
   expect [0.0, 0.5, 0.6].map(share => profile.size_for_share_of_uses(share)) == [0, 3, none]

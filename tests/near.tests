@@ -1,0 +1,119 @@
+// Distances under the near size have to match a full scan, whatever the sample does.
+
+import random
+import reuse { Hashed, Profile, Profiler, Use }
+import sim
+import tasks
+import ./model { scanned_distance }
+
+fn bins_under(profile: Profile, limit: Int) -> List<(Int, Int)> {
+  profile.bins.filter(bin => bin.distance < limit).map(bin => (bin.distance, bin.repeats))
+}
+
+test "near repeats are exact after sampling begins" {
+  seed = u64(each(0..10))
+  var profiler = Profiler<Text>.new(3, seed, near_size: 3), plain = Profiler<Text>.new(3, seed)
+  var outcomes = List<Use>()
+  for key in "a b c d e d e c e a".words() {
+    outcomes.push(profiler.record(key))
+    plain.record(key)
+    expect profiler.cutoff() == plain.cutoff() and profiler.kept_keys() == plain.kept_keys()
+  }
+
+  expect outcomes[5..9] == [:repeat(1), :repeat(1), :repeat(2), :repeat(1)]
+  expect if profiler.follows("a") {
+    outcomes[9] is :repeat(distance) and distance >= 3
+  } else {
+    outcomes[9] is :skipped
+  }
+
+  profile = profiler.profile()
+  expect bins_under(profile, 3) == [(1, 3), (2, 1)]
+  expect [1, 2, 3].map(size => profile.share_of_uses_served(size)) == [0.0, 0.3, 0.4]
+  expect [1, 2, 3, 4].map(size => profile.is_exact_at(size)) == [true, true, true, false]
+}
+
+fn is_accepted(max_keys: Int, near_size: Int) -> Bool {
+  tasks.isolated(() => Profiler<Int>.new(max_keys, near_size: near_size).kept_keys() == 0) catch _ {
+    false
+  }
+}
+
+test "a near size has to be from 0 to the key limit" {
+  expect is_accepted(3, 0) and is_accepted(3, 3)
+  sim.allow_panics(2)
+  expect not is_accepted(3, 4) and not is_accepted(3, -1)
+}
+
+test "by default, only size 0 is exact after sampling begins" {
+  var profiler = Profiler<Int>.new(2)
+  for key in 0..3 { profiler.record(key) }
+  expect profiler.profile().is_exact_at(0) and not profiler.profile().is_exact_at(1)
+}
+
+data Rigged { id: Int, hash_value: u64 }
+
+Rigged is Hashed {
+  fn hash(self) -> u64 { @hash_value }
+}
+
+test "near repeats are exact when every key has the same hash" {
+  var profiler = Profiler<Rigged>.new(4, u64(each(0..10)), near_size: 4)
+  for id in 1..=10 {
+    expect profiler.record(Rigged { id, hash_value: 7 }) is not :repeat(_)
+  }
+
+  for id in [8, 9, 10, 8, 9, 10] {
+    expect profiler.record(Rigged { id, hash_value: 7 }) == :repeat(2)
+  }
+
+  expect bins_under(profiler.profile(), 4) == [(2, 6)]
+}
+
+type SmallLimit = Int where 1 <= it <= 12
+
+test "a near size changes only what a full scan says it should" (
+  max_keys: SmallLimit,
+  part: u8,
+  seed: u32,
+  hash_count: u8,
+) {
+  near_size = Int(part) % (max_keys + 1)
+  var profiler = Profiler<Rigged>.new(max_keys, seed, near_size)
+  var plain = Profiler<Rigged>.new(max_keys, seed)
+  var rng = random.new(seed), ids = List<Int>(), scanned = List<Int>(), returned = List<Int>()
+  for at in 0..150 {
+    id = rng.below(1 + rng.below(2 + at / 2))
+    key = Rigged { id, hash_value: u64(id % (1 + Int(hash_count))) }
+    ids.push(id)
+
+    var expected = plain.record(key)
+    if expected is :repeat(estimate) { expected = :repeat(max(estimate, near_size)) }
+    if scanned_distance(ids, at) is some(distance) {
+      scanned.push(distance)
+      if distance < near_size { expected = :repeat(distance) }
+    }
+
+    expect profiler.record(key) == expected
+    expect profiler.cutoff() == plain.cutoff() and profiler.kept_keys() == plain.kept_keys()
+    if expected is :repeat(distance) { returned.push(distance) }
+
+    profile = profiler.profile()
+    fits = Set.of(ids).size <= max_keys
+    expect profile.uses() == ids.size
+    if fits { expect profile.bins == plain.profile().bins }
+    for size in 0..=max_keys + 1 {
+      expect profile.is_exact_at(size) == (fits or size <= near_size)
+      if profile.is_exact_at(size) {
+        expect profile.repeats_within(size - 1) == scanned.count(distance => distance < size)
+      }
+    }
+  }
+
+  // These distances are too short to be rounded.
+  bins = profiler.profile().bins
+  for distance in Set.of(returned) {
+    count = returned.count(other => other == distance)
+    expect bins.any(bin => bin.distance == distance and bin.repeats >= count)
+  }
+}
