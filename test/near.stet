@@ -1,0 +1,77 @@
+// Runs a profiler that has a near size through millions of uses, with each of ten seeds.
+
+import reuse { Bin, Profile, Profiler }
+
+const near_size = 1000
+
+fn insist(holds: Bool, what: Str) {
+  if not holds { panic("expected that {what}") }
+}
+
+fn near_bins(profile: Profile) -> List<Bin> {
+  profile.bins.filter(bin => bin.distance < profile.near_size)
+}
+
+// Records this many different keys, and then goes round some others.
+fn scan_and_loop(take profiler: Profiler<Int>, scanned: Int, length: Int, passes: Int) -> Profile {
+  for key in 0..scanned { profiler.record(key) }
+  for at in 0..length * passes {
+    if profiler.record(scanned + at % length) is :repeat(distance) {
+      insist(
+        distance == length - 1 or near_size <= min(distance, length - 1),
+        "a near repeat is exact",
+      )
+    }
+  }
+
+  profiler.profile()
+}
+
+fn check_few_busy_keys(seed: u64) {
+  profile = scan_and_loop(Profiler.new(seed: seed, near_size: near_size), 5_000_000, 100, 1000)
+  insist(near_bins(profile) == [Bin { distance: 99, repeats: 99_900 }], "the busy keys are found")
+  insist(profile.share_of_uses_served(99) == 0.0, "99 serves nothing")
+  insist(profile.share_of_uses_served(100) == 99_900.0 / 5_100_000.0, "100 serves the loop")
+  insist(profile.knees().has(100), "100 is a knee")
+}
+
+fn check_edge_of_near_size(seed: u64) {
+  fresh = Profiler<Int>.new(seed: seed, near_size: near_size)
+  inside = scan_and_loop(fresh, 1_000_000, 1000, 100)
+  insist(near_bins(inside) == [Bin { distance: 999, repeats: 99_000 }], "999 is near")
+  insist(near_bins(scan_and_loop(fresh, 1_000_000, 1001, 100)).is_empty(), "1000 isn't near")
+}
+
+fn check_two_loops_and_a_scan(seed: u64) {
+  var profiler = Profiler<Int>.new(seed: seed, near_size: near_size)
+  for at in 0..500_000 {
+    for key in [at % 50, 100 + at % 30_000, 1_000_000 + at] { profiler.record(key) }
+  }
+
+  profile = profiler.profile()
+  knees = profile.knees()
+  share = profile.share_of_uses_served(100_000) else panic("there are uses")
+  insist(near_bins(profile) == [Bin { distance: 149, repeats: 499_950 }], "the small loop is exact")
+  insist(profile.size_for_share_of_uses(0.3) == 150, "150 serves 0.3 of the uses")
+  insist(knees.size >= 2 and knees[0] == 150, "the first knee is the small loop's")
+  insist(54_000 <= knees[1] <= 66_000, "the next knee is the large loop's")
+  insist(not profile.is_exact_at(100_000), "100,000 is an estimate")
+  insist((share - 0.647).abs() <= 0.02, "the estimate is within 2 points")
+}
+
+fn check_largest_near_size() {
+  start = Clock.monotonic()
+  profile = scan_and_loop(Profiler.new(near_size: 16_384), 100_000, 16_000, 1000)
+  insist(near_bins(profile) == [Bin { distance: 15_999, repeats: 15_984_000 }], "the loop is exact")
+  insist(Clock.monotonic() - start < 10s, "it takes under ten seconds")
+}
+
+fn main() {
+  for seed in 0..10 {
+    check_few_busy_keys(u64(seed))
+    check_edge_of_near_size(u64(seed))
+    check_two_loops_and_a_scan(u64(seed))
+  }
+
+  check_largest_near_size()
+}
