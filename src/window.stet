@@ -1,6 +1,7 @@
 // Remembers the few keys that were used last, whatever their hashes, so as to give the true
 // distance of every repeat that comes soon enough.
 
+import hint
 import ./history { History }
 import ./recency { Recency }
 
@@ -21,9 +22,18 @@ pub fn Window.new(max_keys: Size) -> Window<K> {
 // Makes `key` the latest. Returns its distance if it's a repeat at a distance under `max_keys`.
 pub fn Window.touch(edit self, key: K) -> Size? {
   @uses = proof_only(@uses.then(key))
-  if @max_keys == 0 { return none }
-  distance = @recency.touch(key)
-  if @recency.size() > @max_keys { forget_oldest(edit @recency, edit @candidates) }
+  if @max_keys == 0 { none } else { slide(edit @recency, edit @candidates, @max_keys, key) }
+}
+
+fn slide<K: Key + Copy + Owned>(
+  edit recency: Recency<K>,
+  edit candidates: List<Size>,
+  max_keys: Size,
+  key: K,
+) -> Size? {
+  hint.no_inline()
+  distance = recency.touch(key)
+  if recency.size() > max_keys { forget_oldest(edit recency, edit candidates) }
   distance
 }
 
