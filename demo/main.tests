@@ -8,6 +8,15 @@ test "the report gives the curve and its knees" {
   report = stdout.out.utf8_lossy()
   lines = report.lines().map(line => line.trim())
   expect lines[..2] == ["2,000 visits, following 1 page in 1", "About 200 were a page's first."]
-  expect lines[2..4] == ["100 pages   0%", "300 pages 100% {"#".repeat(40)}"]
-  expect lines.last() == "More room stops helping at 200 pages, which serve 100%."
+  expect lines[3..5]
+    == ["100 pages exactly   0%    0%", "300 pages exactly  90%  100% {"#".repeat(40)}"]
+  expect lines.last() == "More room stops helping at 200 pages, which serve 100% of the repeats."
+}
+
+test "the shop's sizes are exact up to its near size, and rough after that" {
+  var stdout = FakeStdout.new()
+  with Console = edit stdout { main() }
+
+  report = stdout.out.utf8_lossy()
+  expect report.contains("3,000 pages exactly") and report.contains("10,000 pages roughly")
 }

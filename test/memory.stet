@@ -18,8 +18,8 @@ fn insist_on_fixed_memory(start: Int, what: Str) {
   if growth > allowed_growth { panic("{what} took {growth} bytes") }
 }
 
-fn record_loop(key_count: Int, passes: Int) {
-  var profiler = Profiler<Int>.new()
+fn record_loop(key_count: Int, passes: Int, near_size: Size = 0) {
+  var profiler = Profiler<Int>.new(near_size: near_size)
   for _ in 0..passes {
     for key in 0..key_count { profiler.record(key) }
   }
@@ -27,8 +27,8 @@ fn record_loop(key_count: Int, passes: Int) {
   if profiler.profile().uses() != passes * key_count { panic("some uses weren't counted") }
 }
 
-fn record_pages(count: Int) {
-  var profiler = Profiler<Text>.new()
+fn record_pages(count: Int, near_size: Size = 0) {
+  var profiler = Profiler<Text>.new(near_size: near_size)
   for page in 0..count { profiler.record("/products/{page}") }
 }
 
@@ -43,4 +43,10 @@ fn main() {
 
   record_pages(5_000_000)
   insist_on_fixed_memory(start, "five million different texts")
+
+  record_loop(5_000_000, 2, near_size: reuse.default_max_keys)
+  insist_on_fixed_memory(start, "a loop with the largest near size")
+
+  record_pages(2_000_000, near_size: reuse.default_max_keys)
+  insist_on_fixed_memory(start, "different texts with the largest near size")
 }
