@@ -5,13 +5,20 @@ import ./src/profile as profiles
 
 // Whatever came before, a followed key is a repeat exactly when it has been used already. So a key
 // that was dropped never comes back looking new.
-pub fn record_after(earlier: [Int], key: Int, max_keys: MaxKeys, seed: u64) -> Use {
+pub fn record_after(
+  earlier: [Int],
+  key: Int,
+  max_keys: MaxKeys,
+  seed: u64,
+  near_size: Size,
+) -> Use {
   claim if result is :first { not earlier.has(key) }
   claim if result is :repeat(_) { earlier.has(key) }
   claim if earlier.size <= max_keys { result is not :skipped }
 
-  var profiler = Profiler<Int>.new(max_keys, seed)
+  var profiler = Profiler<Int>.new(max_keys, seed, near_size)
   for at, used in earlier {
+    invariant profiler.history.keys == earlier[..at]
     invariant profiler.keeps(key) == (profiler.follows(key) and earlier[..at].has(key))
     invariant if at <= max_keys { profiler.follows(key) and profiler.kept_keys() <= at }
 
@@ -21,30 +28,37 @@ pub fn record_after(earlier: [Int], key: Int, max_keys: MaxKeys, seed: u64) -> U
   profiler.record(key)
 }
 
-// From a new profiler to a planner's answer: while the keys fit, the repeats within any distance
-// are those that a full scan finds.
-pub fn repeats_within(keys: [Int], max_keys: MaxKeys, seed: u64, limit: Int) -> Size {
+// From a new profiler to a planner's answer: the repeats within a distance are those that a full
+// scan finds, if the keys fit or the distance is under the near size.
+pub fn repeats_within(
+  keys: [Int],
+  max_keys: MaxKeys,
+  seed: u64,
+  near_size: Size,
+  limit: Int,
+) -> Size {
   spec scan = History<Int> { keys }
 
-  claim if scan.key_count() <= max_keys {
+  claim if scan.key_count() <= max_keys or limit < near_size {
     result == scan.distances().count(distance => distance <= limit)
   }
 
-  var profiler = Profiler<Int>.new(max_keys, seed)
+  var profiler = Profiler<Int>.new(max_keys, seed, near_size)
   for at, key in keys {
+    invariant profiler.near_size() == near_size
     invariant profiler.history.keys == keys[..at] and profiler.max_keys == max_keys
 
     profiler.record(key)
   }
 
   profile = profiler.profile()
-  proof if profile.is_exact() { bins_add_up(profile, scan.distances(), limit) }
+  proof if profile.is_exact() or limit < near_size { bins_add_up(profile, scan.distances(), limit) }
   profile.repeats_within(limit)
 }
 
 proof fn bins_add_up(profile: Profile, distances: [Int], limit: Int) {
   require limit <= Int.max_value(), every distance in distances { distance >= 0 }
-  require every distance: Int {
+  require every distance in 0..=limit {
     profiles.repeats_at(profile.bins, distance) == distances.count_of(distance)
   }
 
@@ -59,6 +73,28 @@ proof fn bins_add_up(profile: Profile, distances: [Int], limit: Int) {
       == profile.bins.sum(bin => if bin.distance <= limit - 1 { bin.repeats } else { 0 })
         + profiles.repeats_at(profile.bins, limit)
   }
+}
+
+// A near size never changes which keys are followed.
+pub fn with_and_without_near_size(
+  keys: [Int],
+  max_keys: MaxKeys,
+  seed: u64,
+  near_size: Size,
+) -> (Profiler<Int>, Profiler<Int>) {
+  claim result.0.cutoff() == result.1.cutoff() and result.0.kept_keys() == result.1.kept_keys()
+  claim every key: Int { result.0.follows(key) == result.1.follows(key) }
+
+  var near = Profiler<Int>.new(max_keys, seed, near_size), plain = Profiler<Int>.new(max_keys, seed)
+  for key in keys {
+    invariant near.samples_like(plain)
+
+    near.record(key)
+    plain.record(key)
+  }
+
+  proof reuse.same_sample(near, plain)
+  (near, plain)
 }
 
 // A key of a user's own. The claims that are about every key need a hash that can't panic.

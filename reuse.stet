@@ -57,8 +57,14 @@ pub type Profiler<K: Key + Copy + Owned + Hashed> {
   claim overflows_before(@current_cutoff.steps, @history, @scrambler, @max_keys)
   claim @tally.use_count() == @history.keys.size
   claim @tally.seen.exact_below == @max_keys and @recency.is_sized_for(@max_keys)
-  // Apart from the map of the keys, these are all that grows. Spare room in a list isn't counted.
-  claim @recency.timeline.bytes() + @tally.bytes() <= 37 * @max_keys + 410_000
+  claim @window.uses == @history and @window.max_keys == @tally.near_size
+  claim @window.size() <= @tally.near_size <= @max_keys
+  // Apart from the maps of the keys, these are all that grows. Spare room in a list isn't counted.
+  claim @recency.timeline.bytes() + @tally.bytes() + @window.bytes()
+    <= 37 * @max_keys + 13 * @tally.near_size + 410_000
+  claim every distance in 0..@tally.near_size {
+    @tally.seen.weight_in(distance) == @history.distances().count_of(distance)
+  }
   claim if @current_cutoff.one_in == 1 {
     @tally.matches(@history.key_count(), @history.distances())
   }
@@ -95,6 +101,7 @@ pub fn Profiler.new(
   require near_size <= max_keys
 
   claim result.max_keys == max_keys and result.kept_keys() == 0
+  claim result.near_size() == near_size
   claim every key: K { result.follows(key) and not result.keeps(key) }
   claim result.history.keys.is_empty() and result.one_in() == 1
   claim every distance: Int { result.times_returned(distance) == 0 }
@@ -114,8 +121,14 @@ pub fn Profiler.new(
 pub fn Profiler.record(edit self, key: K) -> ignorable Use {
   spec earlier = old @history
   spec followed = (old self).sample_below((old self).cutoff())
+  spec is_near = earlier.is_near(key, (old self).near_size())
 
   claim @history == earlier.then(key)
+
+  // A near repeat has its true distance, whether or not its key is followed.
+  claim if is_near {
+    result is :repeat(distance) and distance == earlier.distance_of(key)
+  }
 
   // Until sampling begins, each use is what a full scan would find.
   claim if (old self).one_in() == 1 {
@@ -126,9 +139,12 @@ pub fn Profiler.record(edit self, key: K) -> ignorable Use {
     }
   }
 
-  // After that, a scan of the followed keys is scaled up.
-  claim if result is :repeat(distance) {
-    distance == min((followed.distance_of(key) + 1) * (old self).one_in() - 1, earlier.keys.size)
+  // After that, any other repeat's distance is scaled up from a scan of the followed keys.
+  claim if not is_near and result is :repeat(distance) {
+    distance == max(
+      min((followed.distance_of(key) + 1) * (old self).one_in() - 1, earlier.keys.size),
+      @near_size(),
+    )
   }
 
   claim every distance in 0..@max_keys {
@@ -136,8 +152,8 @@ pub fn Profiler.record(edit self, key: K) -> ignorable Use {
       == (old self).times_returned(distance) + Int(result is :repeat(found) and found == distance)
   }
 
-  claim (result is :skipped) == not (old self).follows(key)
-  claim (result is :repeat(_)) == (old self).keeps(key)
+  claim (result is :skipped) == not (is_near or (old self).follows(key))
+  claim (result is :repeat(_)) == (is_near or (old self).keeps(key))
   claim if result is not :skipped { (result is :repeat(_)) == earlier.keys.has(key) }
   claim every other: K {
     @keeps(other) == (@follows(other) and (other == key or (old self).keeps(other)))
@@ -146,6 +162,7 @@ pub fn Profiler.record(edit self, key: K) -> ignorable Use {
   claim every other: K { @hash_of(other) == (old self).hash_of(other) }
   claim @kept_keys() <= (old self).kept_keys() + 1
   claim @max_keys == old @max_keys and @cutoff() <= (old self).cutoff()
+  claim @near_size() == (old self).near_size()
 
   // The cutoff only moves for a new key that doesn't fit.
   claim @cutoff() == (old self).cutoff()
@@ -230,6 +247,12 @@ pub fn Profiler.profile(self) -> Profile {
     }
   }
 
+  // Sampled or not, the near distances are a full scan's.
+  claim result.near_size == @near_size()
+  claim every distance in 0..@near_size() {
+    profiles.repeats_at(result.bins, distance) == @history.distances().count_of(distance)
+  }
+
   // No correction takes away a repeat that was really seen.
   claim every distance in 0..@max_keys {
     profiles.repeats_at(result.bins, distance) >= @times_returned(distance)
@@ -263,6 +286,9 @@ pub fn Profiler.kept_keys(self) -> Size {
 
 // Whether the sample has this key.
 pub spec fn Profiler.keeps(self, key: K) -> Bool { @recency.has(key) }
+
+// Distances under this are always exact.
+pub spec fn Profiler.near_size(self) -> Int { @tally.near_size }
 
 // One key in this many is followed. It's 1 until sampling begins.
 pub spec fn Profiler.one_in(self) -> Int { @current_cutoff.one_in }

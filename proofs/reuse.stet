@@ -51,3 +51,24 @@ proof fn still_overflows<K: Key + Copy + Owned + Hashed>(
     sample_after_use(uses, scrambler, sampling.limit_after(step), key)
   }
 }
+
+// Whether they have the same uses, limit and hashes. Their near sizes may differ.
+internal spec fn Profiler.samples_like(self, other: Profiler<K>) -> Bool {
+  @history == other.history and @max_keys == other.max_keys and @scrambler == other.scrambler
+}
+
+internal proof fn same_sample<K: Key + Copy + Owned + Hashed>(
+  one: Profiler<K>,
+  other: Profiler<K>,
+) {
+  require one.samples_like(other)
+
+  claim one.cutoff() == other.cutoff() and one.kept_keys() == other.kept_keys()
+  claim every key: K { one.follows(key) == other.follows(key) }
+
+  recencies.size_counts_keys(one.recency)
+  recencies.size_counts_keys(other.recency)
+  prove one.current_cutoff.limit == sampling.limit_after(one.current_cutoff.steps)
+  prove other.current_cutoff.limit == sampling.limit_after(other.current_cutoff.steps)
+  prove one.current_cutoff.steps == other.current_cutoff.steps
+}

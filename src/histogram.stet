@@ -26,6 +26,17 @@ pub spec fn Histogram.weight_in(self, slot: Int) -> Int {
   if 0 <= slot < @weights.size { @weights[slot] } else { 0 }
 }
 
+pub spec fn Histogram.is_empty_below(self, end: Int) -> Bool {
+  every slot in 0..end { @weight_in(slot) == 0 }
+}
+
+// Whether the slots that were empty before still are.
+pub spec fn stays_empty(before: [Weight], after: [Weight]) -> Bool {
+  after.size == before.size and every slot, weight in before {
+    if weight == 0 { after[slot] == 0 }
+  }
+}
+
 pub fn Histogram.add(edit self, distance: Size, weight: Weight) {
   claim @exact_below == old @exact_below and @weights.sum() == (old @weights).sum() + weight
   claim if distance < @exact_below { @is_exact() == (old self).is_exact() }
@@ -58,15 +69,26 @@ pub fn Histogram.add_all(edit self, other: Histogram) {
 
 pub fn Histogram.total(self) -> Weight { @weights.sum() }
 
-pub fn Histogram.scale_to(edit self, new_total: Size) { scale(edit @weights, new_total) }
+pub fn Histogram.scale_to(edit self, new_total: Size) {
+  claim stays_empty(old @weights, @weights)
+
+  scale(edit @weights, new_total)
+}
 
 // Changes the total and keeps the shape. It rounds the running total and not each weight, so that
 // the errors don't add up. If all the weights are 0, they stay so.
 fn scale(edit weights: [Weight], new_total: Weight) {
+  claim stays_empty(old weights, weights)
+
   old_total = weights.sum()
   if old_total == 0 { return }
   var old_so_far: Weight = 0, new_so_far: Weight = 0
-  for edit weight in weights {
+  for slot, edit weight in weights {
+    invariant new_so_far == old_so_far * new_total / old_total
+    invariant every done in 0..slot {
+      if (old weights)[done] == 0 { weights[done] == 0 }
+    }
+
     old_so_far += weight
     weight = old_so_far * new_total / old_total - new_so_far
     new_so_far += weight
@@ -95,11 +117,15 @@ pub fn Histogram.least_certain_head(self, min_size: Int) -> Head? {
 
 // Shares this much more weight among the head's slots, in proportion to what they have.
 pub fn Histogram.grow(edit self, head: Head, amount: Weight) {
+  claim stays_empty(old @weights, @weights)
+
   scale(edit @weights[..head.slots], head.weight + amount)
 }
 
 // Takes this much weight away, starting from the shortest distance.
 pub fn Histogram.remove_shortest(edit self, amount: Weight) {
+  claim stays_empty(old @weights, @weights)
+
   var left = amount
   for edit weight in @weights {
     removed = min(weight, left)
@@ -118,8 +144,14 @@ pub fn Histogram.bins(self) -> List<Bin> {
 
   claim every slot, weight in @weights { repeats_at(result, @longest_in(slot)) >= weight }
 
+  claim every distance in 0..@exact_below { repeats_at(result, distance) == @weight_in(distance) }
+
   var bins = List<Bin>()
   for slot, weight in @weights {
+    invariant every distance in 0..@exact_below {
+      repeats_at(bins, distance) == if distance < slot { @weight_in(distance) } else { 0 }
+    }
+
     invariant every done in 0..slot { repeats_at(bins, @longest_in(done)) >= @weights[done] }
 
     if weight > 0 {

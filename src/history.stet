@@ -40,6 +40,11 @@ pub spec fn History.since(self, key: K) -> History<K> {
 // The distance that a repeat of this key would have, if it came next.
 pub spec fn History.distance_of(self, key: K) -> Int { @since(key).key_count() }
 
+// Whether a use of this key, if it came next, would be a repeat at a distance under `size`.
+pub spec fn History.is_near(self, key: K, size: Int) -> Bool {
+  @keys.has(key) and @distance_of(key) < size
+}
+
 // The distance of each repeat, from the oldest.
 pub spec fn History.distances(self) -> [Int] {
   decreases @keys.size

@@ -56,7 +56,11 @@ pub fn Profile.is_exact(self) -> Bool { @one_in == 1 }
 // Says whether the number of repeats that this size serves is exact, and so its share of all uses.
 // Shares of the repeats, their sizes and the knees also rest on the total of repeats, which is an
 // estimate unless the whole profile is exact.
-pub fn Profile.is_exact_at(self, size: Size) -> Bool { @is_exact() or size <= @near_size }
+pub fn Profile.is_exact_at(self, size: Size) -> Bool {
+  claim result == (@one_in == 1 or size <= @near_size)
+
+  @is_exact() or size <= @near_size
+}
 
 pub fn Profile.repeats(self) -> Size {
   claim result == @bins.sum(bin => bin.repeats)
@@ -142,6 +146,7 @@ pub fn Profile.share_of_uses_served(self, size: Size) -> F64? {
   claim (result is none) == (@uses() == 0)
   claim if result is some(share) { share == @uses_share(size) }
 
+  prove @repeats_between(0, size) == @repeats_within(size - 1)
   if @uses() == 0 { none } else { @share_of_uses(@repeats_within(size - 1)) }
 }
 
@@ -162,7 +167,17 @@ pub fn Profile.size_for_share_of_uses(self, share: F64) -> Size? {
 
   if @uses() == 0 { return none }
   bins_needed = @totals.partition_point(total => @share_of_uses(total) < share)
+  prove every size: Size {
+    if bins_needed > @bins.size or size < @size_serving(bins_needed) { @uses_share(size) < share }
+  } by {
+    if bins_needed <= @bins.size { serves_first_bins(self, bins_needed) }
+    if bins_needed > @bins.size or size < @size_serving(bins_needed) {
+      share_rises(@repeats_between(0, size), @totals[bins_needed - 1], @uses())
+    }
+  }
+
   if bins_needed > @bins.size { return none }
+  proof serves_first_bins(self, bins_needed)
   if bins_needed == 0 { 0 } else { @bins[bins_needed - 1].distance + 1 }
 }
 
@@ -255,5 +270,35 @@ pub proof fn share_never_falls(profile: Profile, near: Int, far: Int) {
 
   if profile.repeats() > 0 {
     share_rises(profile.repeats_within(near), profile.repeats_within(far), profile.repeats())
+  }
+}
+
+pub proof fn share_of_uses_never_falls(profile: Profile, smaller: Size, larger: Size) {
+  require smaller <= larger
+
+  claim if profile.share_of_uses_served(smaller) is some(less) {
+    profile.share_of_uses_served(larger) is some(more) and less <= more
+  }
+
+  if profile.uses() > 0 {
+    share_rises(
+      profile.repeats_between(0, smaller),
+      profile.repeats_between(0, larger),
+      profile.uses(),
+    )
+  }
+}
+
+pub proof fn share_of_uses_is_no_more_than_of_repeats(profile: Profile, size: Size) {
+  claim if profile.share_of_uses_served(size) is some(of_uses) {
+    if profile.share_served(size) is some(of_repeats) {
+      of_uses <= of_repeats
+    } else {
+      of_uses == 0.0
+    }
+  }
+
+  if profile.repeats() > 0 {
+    share_of_more_is_less(profile.repeats_between(0, size), profile.repeats(), profile.uses())
   }
 }

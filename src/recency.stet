@@ -98,6 +98,8 @@ pub fn Recency.retain(edit self, keep: pure fn(K) -> Bool) {
 // Returns each key's slot, from the latest key to the oldest. The slots are numbered from 0, and a
 // new key takes the next.
 pub fn Recency.slots_from_latest(self) -> List<Size> {
+  claim result.size == @size()
+
   var slots: List<Size> = List.filled(@size(), 0)
   for slot in 0..@size() {
     slots[@size() - 1 - @timeline.occupied_before(@positions.value_at(slot))] = slot
@@ -111,11 +113,31 @@ pub fn Recency.slots_from_latest(self) -> List<Size> {
 pub fn Recency.forget_if_oldest(edit self, slot: Size) -> Bool {
   require slot < @size()
 
+  claim if not result { identical(self, old self) }
+  claim if result { @size() == (old self).size() - 1 }
+  claim if result {
+    every key: K { @has(key) == (old @uses).is_near(key, @size()) }
+  }
+
+  claim every key: K {
+    if @has(key) { @uses.since(key) == (old @uses).since(key) }
+  }
+
+  claim @timeline.capacity() == (old @timeline).capacity()
+
   position = @positions.value_at(slot)
   if @timeline.occupied_before(position) > 0 { return false }
-  oldest = @positions.key_at(slot)
+  oldest = copy @positions.key_at(slot)
+  prove @has(oldest) and @positions[oldest] == position
+  proof oldest_is_farthest(self, oldest)
   @timeline.vacate(position)
   @positions.swap_remove(oldest)
+  prove every key: K {
+    @positions.has(key) == (key != oldest and (old @positions).has(key))
+  }
+
+  prove every key, place in @positions { (old @positions).get(key) == place }
+  proof since_after_forgetting(@uses, @positions, oldest)
   @uses = proof_only(@uses.only(key => @positions.has(key)))
   true
 }

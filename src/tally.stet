@@ -28,6 +28,7 @@ pub type Tally {
 }
   claim @unseen.exact_below == @seen.exact_below
   claim @seen.weights.sum() == @seen_repeats
+  claim @near_size <= @seen.exact_below and @unseen.is_empty_below(@near_size)
 
 pub fn Tally.new(exact_below: Size, near_size: Size = 0) -> Tally {
   require near_size <= exact_below
@@ -63,6 +64,12 @@ pub fn Tally.add_first_use(edit self, one_in: OneIn) {
 // Adds a repeat at its true distance. It stands only for itself, even if its key is followed.
 pub fn Tally.add_near_repeat(edit self, distance: Size) {
   require distance < @near_size
+
+  claim @use_count() == (old self).use_count() + 1 and @is_exact() == (old self).is_exact()
+  claim @seen_first_uses == old @seen_first_uses and @seen.exact_below == old @seen.exact_below
+  claim every slot: Int {
+    @seen.weight_in(slot) == (old @seen).weight_in(slot) + Int(slot == distance)
+  }
 
   @seen_repeats += 1
   @exact_repeats += 1
@@ -121,6 +128,11 @@ pub fn Tally.profile(self, one_in: OneIn) -> Profile {
     repeats_at(result.bins, distance) >= @seen.weight_in(distance)
   }
 
+  claim result.near_size == @near_size
+  claim every distance in 0..@near_size {
+    repeats_at(result.bins, distance) == @seen.weight_in(distance)
+  }
+
   if one_in == 1 {
     return profiles.of_bins(1, @seen_first_uses, @seen.bins(), @near_size)
   }
@@ -133,7 +145,7 @@ pub fn Tally.profile(self, one_in: OneIn) -> Profile {
 // Estimates which of the skipped uses were repeats. What the sample stands for seldom adds up to
 // the true number of skipped uses, so it's corrected until it does.
 fn Tally.skipped_repeats(self, one_in: OneIn) -> Histogram {
-  claim result.exact_below == @unseen.exact_below
+  claim result.exact_below == @unseen.exact_below and result.is_empty_below(@near_size)
 
   var histogram = copy @unseen
   repeats = histogram.total()
@@ -160,6 +172,10 @@ fn Tally.skipped_repeats(self, one_in: OneIn) -> Histogram {
 // could have left those out. Heaping them all on one distance would show a knee that isn't there.
 // Any others belong to keys so few that none was followed.
 fn Tally.add_missing(self, edit histogram: Histogram, missing: Weight, one_in: OneIn) {
+  proved require histogram.exact_below >= @near_size and histogram.is_empty_below(@near_size)
+
+  claim histogram.is_empty_below(@near_size)
+
   var left = missing
   if histogram.least_certain_head(one_in) is some(head) {
     // The head's keys had their followed uses as well as these.

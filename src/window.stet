@@ -1,8 +1,11 @@
 // Remembers the few keys that were used last, whatever their hashes, so as to give the true
 // distance of every repeat that comes soon enough.
 
+part proofs/window
+
 import hint
 import ./history { History }
+import ./recency as recencies
 import ./recency { Recency }
 
 pub type Window<K: Key + Copy + Owned> {
@@ -14,15 +17,47 @@ pub type Window<K: Key + Copy + Owned> {
   // Every use so far, including those of the keys that were forgotten.
   pub readonly uses: ProofOnly<History<K>>,
 }
+  claim holds_latest(@recency, @uses, @max_keys)
+  claim @recency.size() <= @max_keys and @recency.is_sized_for(@max_keys)
+  claim @candidates.size <= @max_keys + 1
+
+// Whether it has just the keys whose next use would be near, and all the uses since each of them.
+spec fn holds_latest<K: Key + Copy + Owned>(
+  recency: Recency<K>,
+  uses: History<K>,
+  size: Int,
+) -> Bool {
+  every key: K {
+    recency.has(key) == uses.is_near(key, size)
+      and if recency.has(key) { recency.uses.since(key) == uses.since(key) }
+  }
+}
+
+pub spec fn Window.size(self) -> Int { @recency.size() }
+
+// The size of all but its map of the keys.
+pub spec fn Window.bytes(self) -> Int { @recency.timeline.bytes() + 8 * @candidates.size }
 
 pub fn Window.new(max_keys: Size) -> Window<K> {
+  claim result.max_keys == max_keys and result.uses.keys.is_empty()
+
   Window { max_keys, recency: Recency.new(), candidates: [], uses: proof_only(History {}) }
 }
 
 // Makes `key` the latest. Returns its distance if it's a repeat at a distance under `max_keys`.
 pub fn Window.touch(edit self, key: K) -> Size? {
+  claim (result is not none) == (old @uses).is_near(key, @max_keys)
+  claim if result is some(distance) { distance == (old @uses).distance_of(key) }
+  claim @uses == (old @uses).then(key) and @max_keys == old @max_keys
+
+  distance = if @max_keys == 0 {
+    none
+  } else {
+    slide(edit @recency, edit @candidates, @max_keys, key, @uses)
+  }
+
   @uses = proof_only(@uses.then(key))
-  if @max_keys == 0 { none } else { slide(edit @recency, edit @candidates, @max_keys, key) }
+  distance
 }
 
 fn slide<K: Key + Copy + Owned>(
@@ -30,9 +65,22 @@ fn slide<K: Key + Copy + Owned>(
   edit candidates: List<Size>,
   max_keys: Size,
   key: K,
+  earlier: ProofOnly<History<K>>,
 ) -> Size? {
+  proved require holds_latest(recency, earlier, max_keys)
+  proved require max_keys > 0 and recency.size() <= max_keys
+
+  claim (result is not none) == earlier.is_near(key, max_keys)
+  claim if result is some(distance) { distance == earlier.distance_of(key) }
+  claim holds_latest(recency, earlier.then(key), max_keys) and recency.size() <= max_keys
+  claim if (old recency).is_sized_for(max_keys) { recency.is_sized_for(max_keys) }
+  claim candidates.size <= max((old candidates).size, max_keys + 1)
+
   hint.no_inline()
+  spec before = recency
   distance = recency.touch(key)
+  proof latest_after_use(before, recency, earlier, max_keys, key)
+  proof recencies.distances_are_under_size(recency)
   if recency.size() > max_keys { forget_oldest(edit recency, edit candidates) }
   distance
 }
@@ -40,7 +88,22 @@ fn slide<K: Key + Copy + Owned>(
 // The key that was just added takes the forgotten one's slot, so no other candidate moves. Each
 // candidate is forgotten or has been used again, so there's about one use for each between refills.
 fn forget_oldest<K: Key + Copy + Owned>(edit recency: Recency<K>, edit candidates: List<Size>) {
+  claim recency.size() == (old recency).size() - 1
+  claim every key: K {
+    recency.has(key) == (old recency).uses.is_near(key, recency.size())
+  }
+
+  claim every key: K {
+    if recency.has(key) { recency.uses.since(key) == (old recency).uses.since(key) }
+  }
+
+  claim recency.timeline.capacity() == (old recency).timeline.capacity()
+  claim candidates.size <= max((old candidates).size, (old recency).size())
+
   loop {
+    invariant identical(recency, old recency)
+    invariant candidates.size <= max((old candidates).size, recency.size())
+
     if candidates.pop() is some(slot) {
       if recency.forget_if_oldest(slot) { return }
     } else {

@@ -14,7 +14,7 @@ pub proof fn count_by_members<K: Key + Copy + Owned>(uses: History<K>, members: 
   }
 }
 
-proof fn since_one_more<K: Key + Copy + Owned>(uses: History<K>, last: K, key: K) {
+pub proof fn since_one_more<K: Key + Copy + Owned>(uses: History<K>, last: K, key: K) {
   claim uses.then(last).since(key).keys
     == if last == key { [] } else { uses.since(key).keys + [last] }
 }
@@ -55,4 +55,15 @@ pub proof fn count_one_more<K: Key + Copy + Owned>(uses: History<K>, last: K) {
   claim uses.then(last).key_count() == uses.key_count() + Int(not uses.keys.has(last))
   claim uses.then(last).distances()
     == uses.distances() + if uses.keys.has(last) { [uses.distance_of(last)] } else { [] }
+}
+
+pub proof fn distance_one_more<K: Key + Copy + Owned>(uses: History<K>, last: K, key: K) {
+  claim if last == key {
+    uses.then(last).distance_of(key) == 0
+  } else {
+    uses.then(last).distance_of(key) >= uses.distance_of(key)
+  }
+
+  since_one_more(uses, last, key)
+  count_one_more(uses.since(key), last)
 }

@@ -8,6 +8,12 @@ proof fn share_rises(less: Int, more: Int, total: Int) {
   claim F64(less) / F64(total) <= F64(more) / F64(total)
 }
 
+proof fn share_of_more_is_less(served: Int, fewer: Int, more: Int) {
+  require 0 <= served <= fewer <= more <= 1 << 56, fewer > 0
+
+  claim F64(served) / F64(more) <= F64(served) / F64(fewer)
+}
+
 // The size that just serves the first `count` bins.
 spec fn Profile.size_serving(self, count: Int) -> Int {
   require 0 <= count <= @bins.size

@@ -46,3 +46,53 @@ pub proof fn size_counts_keys<K: Key + Copy + Owned>(recency: Recency<K>) {
 
   history.count_by_members(recency.uses, recency.positions.entry_list().map(entry => entry.key))
 }
+
+pub proof fn distances_are_under_size<K: Key + Copy + Owned>(recency: Recency<K>) {
+  claim every key: K {
+    recency.has(key) == recency.uses.is_near(key, recency.size())
+  } by {
+    if recency.has(key) {
+      rank_gives_distance(recency, key)
+      timeline.ranks_keep_order(recency.timeline, recency.positions[key], recency.timeline.next)
+    }
+  }
+}
+
+proof fn oldest_is_farthest<K: Key + Copy + Owned>(recency: Recency<K>, oldest: K) {
+  require recency.has(oldest), recency.timeline.rank(recency.positions[oldest]) == 0
+
+  claim every key: K {
+    if recency.has(key) {
+      (key != oldest) == (recency.uses.distance_of(key) < recency.size() - 1)
+        and not recency.uses.since(key).keys.has(oldest)
+    }
+  } by {
+    if recency.has(key) {
+      rank_gives_distance(recency, key)
+      position = recency.positions[key]
+      first = recency.positions[oldest]
+      if position < first { timeline.ranks_keep_order(recency.timeline, position, first) }
+      if first < position { timeline.ranks_keep_order(recency.timeline, first, position) }
+    }
+  }
+}
+
+proof fn since_after_forgetting<K: Key + Copy + Owned>(
+  uses: History<K>,
+  kept: Map<K, Size>,
+  oldest: K,
+) {
+  require every key in uses.keys { key == oldest or kept.has(key) }
+  require every key, _ in kept { not uses.since(key).keys.has(oldest) }
+
+  claim every key: K {
+    if kept.has(key) {
+      uses.only(each => kept.has(each)).since(key) == uses.since(key)
+    }
+  } by {
+    if kept.has(key) {
+      history.since_only(uses, key, each => kept.has(each))
+      prove every other in uses.since(key).keys { kept.has(other) }
+    }
+  }
+}
