@@ -19,7 +19,6 @@ pub fn record_after(
   var profiler = Profiler<Int>.new(max_keys, seed, near_size)
   for at, used in earlier {
     invariant profiler.history.keys == earlier[..at]
-    invariant profiler.keeps(key) == (profiler.follows(key) and earlier[..at].has(key))
     invariant if at <= max_keys { profiler.follows(key) and profiler.kept_keys() <= at }
 
     profiler.record(used)
@@ -45,7 +44,6 @@ pub fn repeats_within(
 
   var profiler = Profiler<Int>.new(max_keys, seed, near_size)
   for at, key in keys {
-    invariant profiler.near_size() == near_size
     invariant profiler.history.keys == keys[..at] and profiler.max_keys == max_keys
 
     profiler.record(key)

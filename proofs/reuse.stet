@@ -68,7 +68,4 @@ internal proof fn same_sample<K: Key + Copy + Owned + Hashed>(
 
   recencies.size_counts_keys(one.recency)
   recencies.size_counts_keys(other.recency)
-  prove one.current_cutoff.limit == sampling.limit_after(one.current_cutoff.steps)
-  prove other.current_cutoff.limit == sampling.limit_after(other.current_cutoff.steps)
-  prove one.current_cutoff.steps == other.current_cutoff.steps
 }

@@ -83,11 +83,8 @@ fn scale(edit weights: [Weight], new_total: Weight) {
   old_total = weights.sum()
   if old_total == 0 { return }
   var old_so_far: Weight = 0, new_so_far: Weight = 0
-  for slot, edit weight in weights {
+  for edit weight in weights {
     invariant new_so_far == old_so_far * new_total / old_total
-    invariant every done in 0..slot {
-      if (old weights)[done] == 0 { weights[done] == 0 }
-    }
 
     old_so_far += weight
     weight = old_so_far * new_total / old_total - new_so_far
@@ -151,8 +148,6 @@ pub fn Histogram.bins(self) -> List<Bin> {
     invariant every distance in 0..@exact_below {
       repeats_at(bins, distance) == if distance < slot { @weight_in(distance) } else { 0 }
     }
-
-    invariant every done in 0..slot { repeats_at(bins, @longest_in(done)) >= @weights[done] }
 
     if weight > 0 {
       bins.push(Bin { distance: @longest_in(slot), repeats: Size(weight) })

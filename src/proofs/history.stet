@@ -63,7 +63,4 @@ pub proof fn distance_one_more<K: Key + Copy + Owned>(uses: History<K>, last: K,
   } else {
     uses.then(last).distance_of(key) >= uses.distance_of(key)
   }
-
-  since_one_more(uses, last, key)
-  count_one_more(uses.since(key), last)
 }

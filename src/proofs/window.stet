@@ -17,6 +17,7 @@ proof fn latest_after_use<K: Key + Copy + Owned>(
         uses.then(last).keys.has(key) and after.uses.since(key) == uses.then(last).since(key)
       }
   } by {
+    // A key that wasn't near can only become so by being used.
     history.distance_one_more(uses, last, key)
     history.since_one_more(uses, last, key)
     history.since_one_more(before.uses, last, key)
