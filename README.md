@@ -2,7 +2,8 @@
 A Stet package that tells you how many tools, pages or products are worth keeping close at hand. Give
 it keys as they're used. For each repeat it counts the different keys since that key's previous use,
 which is the repeat's *distance*, and builds a histogram of those. It's exact until its memory fills,
-and then follows a smaller and smaller sample of the keys, chosen by their hashes.
+and then follows a smaller and smaller sample of the keys, chosen by their hashes. Give it a *near size*,
+and the distances under that stay exact however many keys pass.
 
 Add it to a project with `stet add PATH/TO/THIS/FOLDER local/reuse`.
 
@@ -25,24 +26,27 @@ demo/main.stet is a larger program to start from, which sizes a shop's page cach
 ## Calls
 | `Profiler<K>` | |
 |-|-|
-| `new(max_keys = 16_384, seed = 0)` | It's exact for up to `max_keys` different keys, and keeps no more than that. Each seed gives another sample. |
-| `record(key)` | Records a use, and returns `:first`, `:repeat(distance)`, or `:skipped` if the key isn't followed. |
+| `new(max_keys = 16_384, seed = 0, near_size = 0)` | It's exact for up to `max_keys` different keys, and follows no more than that. Each seed gives another sample. Distances under `near_size`, which can be from 0 to `max_keys`, are always exact. |
+| `record(key)` | Records a use, and returns `:first`, `:repeat(distance)`, or `:skipped` if the key isn't followed and this isn't a near repeat. |
 | `profile()` | Sums up the uses so far. You can carry on recording. |
 | `follows(key)`, `hash_of(key)`, `cutoff()` | A key is followed if its hash is below the cutoff. |
-| `kept_keys()` | The number of keys in memory. |
+| `kept_keys()` | The number of followed keys in memory. Up to `near_size` more are held besides. |
 
 | `Profile` | |
 |-|-|
 | `share_within(distance)` | The share of repeats at that distance or less, from 0 to 1. `repeats_within` gives their number. |
 | `share_served(size)` | The share of repeats that you'd serve by keeping the `size` most recently used keys. That's the share within `size - 1`. |
 | `size_for(share)` | The smallest size that serves that share. |
+| `share_of_uses_served(size)` | The share of all uses that the size serves. No first use is served. |
+| `size_for_share_of_uses(share)` | The smallest size that serves that share of all uses, or none if no size does. |
+| `is_exact_at(size)` | Whether the number of repeats that the size serves is exact, and so its share of all uses. That's every size until sampling begins, and then those up to and including `near_size`. |
 | `knees(min_gain = 0.05)` | The sizes where more room stops helping much. At each, the last doubling served at least `min_gain` more of the repeats, and the next one wouldn't. It's empty if no doubling helps that much. |
 | `bins` | The histogram, as a `distance` and its `repeats`, shortest first. |
 | `uses()`, `first_uses`, `repeats()` | The last two add up to the first, which is always exact. |
 | `is_exact()`, `one_in` | Whether every key was followed, or else one in how many. |
 
-Shares are of the repeats alone, since no amount of room helps a first use. If there are no repeats, a
-share or its size is none.
+A share of the repeats, or its size, is none if there are no repeats. A share of all uses, or its size,
+is none if there are no uses.
 
 A key can be an Int, an i32, an unsigned integer, a Text, or a List of those. For a type of your own,
 give it a hash. It needn't look random, but different keys should seldom share one.
@@ -60,16 +64,41 @@ fn main() {
 }
 ```
 
-## How close a sample gets
-Once sampling begins, everything but `uses()` is an estimate. These are from bench/main.stet, with the
-default limit, ten million uses and ten seeds. The error is the widest gap from the exact curve, at
-distances from 10,000 up.
+## Keeping small sizes exact
+A sample is at its worst for small sizes, so set `near_size` to the most that you might keep at hand. A
+repeat is *near* if its true distance is under that. It's then reported and counted at that distance,
+whether or not its key is followed. The sample only estimates the other uses, and never puts one under
+the near size.
 
-| Keys | Median error | Worst |
-|-|-:|-:|
-| A million, all as likely | 0.5 points | 1.5 |
-| A million, a few of them very busy (Zipf) | 0.8 | 2.0 |
-| Nine uses in ten are first uses, and the rest are Zipf | 7.9 | 25.9 |
+```stet
+import local/reuse { Profiler }
+
+fn main() {
+  var profiler = Profiler<Int>.new(near_size: 1000)
+  for key in 0..900_100 { profiler.record(key) }
+  for at in 0..99_900 { profiler.record(900_000 + at % 100) }
+
+  profile = profiler.profile()
+  if profile.share_of_uses_served(100) is some(share) { Console.print("{share}") }  // 0.0999
+  Console.print("{profile.is_exact_at(1000)} {profile.is_exact_at(1001)}")  // true false
+}
+```
+
+**Shares of the repeats, their sizes and the knees still rest on an estimated total of repeats,** even at
+a size that's exact. For a firm figure, use `share_of_uses_served`.
+
+## How close a sample gets
+Once sampling begins, everything but `uses()` and the counts under the near size is an estimate. These
+are from bench/main.stet, with the default limit, ten million uses and ten seeds. The error is the widest
+gap from the exact share of repeats, in points, at distances from 10,000 up.
+
+| Keys | Median error | Worst | Median, with a near size of 16,384 | Worst |
+|-|-:|-:|-:|-:|
+| A million, all as likely | 0.5 | 1.5 | 0.5 | 1.6 |
+| A million, a few of them very busy (Zipf) | 0.8 | 2.0 | 0.2 | 0.6 |
+| Nine uses in ten are first uses, and the rest are Zipf | 7.9 | 25.9 | 2.6 | 8.1 |
+
+These errors only reach the counts at distances of the near size or more.
 
 - A size is uncertain by about `sqrt(one_in / size)` of itself. So shares and knees at sizes under
   `100 * one_in` are rough, and sizes under `one_in` can't be told apart.
@@ -78,14 +107,27 @@ distances from 10,000 up.
   repeats taken for first uses. Most seeds miss them alike, so seeds that agree may still be wrong.
 - If the pattern of use changes after sampling begins, an error in a later pattern can be put down to an
   earlier one. That has moved a share by 9 points, so use a new profiler for each pattern if you can.
+- An estimate that comes out under the near size is raised to it. So a knee at `near_size + 1` may
+  really lie further out, or not be there at all. A larger near size will tell.
 - Where each doubling gains close to `min_gain`, a small error can add a knee or remove one.
 - The hashes aren't cryptographic. A secret seed hides which keys are followed, but anyone can make
   many Texts or Lists that share a hash under every seed, and their first uses then pass for repeats. If
   people who choose the keys might do that, record a keyed hash of each, such as `siphash.siphash` gives.
 
+## Cost
 With Int keys and the default limit, a whole test program stayed at 1.4 MB through two billion
 different keys. A long key takes its own size as well. A use took under 10 ns when few keys were
 followed, and about 60 ns when all were, or 360 ns when all of a million were.
+
+A near size holds up to that many more keys, and 16,384 Int keys added 0.8 MB. It also has to look up
+every use, including those that the sample skips. These times are from bench/main.stet, on a machine
+where runs differed by up to half. They're averages, since an occasional use visits every key that's held.
+
+| Near size | 0 | 100 | 1,000 | 16,384 |
+|-|-:|-:|-:|-:|
+| A million Int keys, all as likely | 7 ns | 55 | 90 | 90 |
+| The same as Texts | 25 | 130 | 100 | 170 |
+| 10,000 Int keys, which are all followed | 60 | 125 | 135 | 110 |
 
 ## What's proved
 These hold for any call that returns. Those about keys are proved for Int, u8, Text and `List<Text>`
@@ -95,28 +137,38 @@ proved.stet, and src/history.stet says what a full scan is.
 **Recording**
 - Until sampling begins, `record` returns what a full scan would: `:first` for a new key, and
   otherwise the number of different keys since its last use.
-- After that, a repeat's distance is that of a scan of the followed keys, scaled as NOTES.md says.
+- A near repeat is always returned at the distance that a full scan would give.
+- Any other repeat's distance is that of a scan of the followed keys, scaled as NOTES.md says, and is
+  never under the near size.
 - `record` returns `:first` only for a key that has never been used, and `:repeat` only for one that
   has.
-- A use is skipped exactly when its key's hash isn't below the cutoff. A key's hash never changes, and
-  the cutoff never rises.
+- A use is skipped exactly when it isn't a near repeat and its key's hash isn't below the cutoff. A key's
+  hash never changes, and the cutoff never rises.
 - The cutoff is always at the first of the steps in NOTES.md at which the followed keys fit.
+- With or without a near size, the same Int keys give the same cutoff, followed keys and `kept_keys()`.
 
 **Memory**
-- No more than `max_keys` keys are kept between calls.
-- The histograms and the table that orders the keys hold at most 37 bytes for each of `max_keys`, plus
-  410,000. That leaves out the map of the keys, spare room in lists, and what a call or a profile takes.
+- Between calls, no more than `max_keys` followed keys are kept, and `near_size` recent ones.
+- The histograms and the tables that order the keys hold at most 37 bytes for each of `max_keys`, 13 for
+  each of `near_size`, and 410,000 more. That leaves out the maps of the keys, spare room in lists, and
+  what a call or a profile takes.
 - The histogram rounds a long distance up by under 0.4%, and never down.
 
 **Profiles**
 - `uses()` is the true number of uses, sampled or not. The bins are in order, and none is empty.
 - A profile is exact just while there have been no more than `max_keys` different keys. Its first uses
   and bins are then those of a full scan.
+- At each distance under the near size, any profile has just the repeats of a full scan.
+- `is_exact_at` is true just for an exact profile, or a size up to the near size.
 - A sampled profile still has every repeat that `record` returned at a distance under `max_keys`.
 - `share_within` and `share_served` are the share of the histogram's repeats at those distances.
   `share_within` is between 0 and 1, and never falls as the distance grows.
 - `size_for` serves the share that you asked for, and no smaller size does. It and the shares are none
   only if there are no repeats.
+- `share_of_uses_served` is the histogram's repeats under that size, as a share of `uses()`. It never
+  falls as the size grows, is never more than `share_served`, and is none only if there are no uses.
+- `size_for_share_of_uses` serves the share that you asked for, and no smaller size does. It's none just
+  if no size does, or there are no uses.
 - `knees` lists every knee in order, and nothing else. At each, the histogram gains at least `min_gain`
   from the last doubling, not counting what the previous knee serves, and less from the next.
 
@@ -126,12 +178,15 @@ for your keys, whose `hash` then mustn't be able to panic.
 ## What's only tested
 - How a sampled profile divides the skipped uses between first uses and bins, and how close that comes
   to the exact profile. Nothing is proved about how evenly the hashes spread the keys.
-- That a sampled profile keeps the repeats at `max_keys` or more, and that the repeats from before
-  sampling began have no part in its estimate.
+- That a sampled profile keeps the repeats at `max_keys` or more, and that near repeats and those from
+  before sampling began have no part in its estimate.
+- The time that a use takes. test/near.stet allows ten seconds for sixteen million, with a near size of
+  16,384.
 - The memory that a whole program takes. test/memory.stet allows it to grow by 8 MB through a loop over a
-  hundred million keys.
-- The default values of `max_keys`, `seed` and `min_gain`.
+  hundred million keys, and through shorter runs with a near size.
+- The default values of `max_keys`, `seed`, `near_size` and `min_gain`.
 - That calls return, and don't panic.
 
 Indexes and arithmetic that aren't proved safe are checked at run time, as are the ranges of
-`max_keys` (at least 1), `share` (0 to 1) and `min_gain` (over 0, up to 1). A value outside one panics.
+`max_keys` (at least 1), `near_size` (0 to `max_keys`), `share` (0 to 1) and `min_gain` (over 0, up to 1).
+A value outside one panics.
