@@ -117,8 +117,9 @@ pub fn Profiler.new(
   }
 }
 
-// Records one use of a key.
-pub fn Profiler.record(edit self, key: K) -> ignorable Use {
+// Records one use of a key. It's inline because a call would add a third to the time of a skipped
+// use.
+pub inline fn Profiler.record(edit self, key: K) -> ignorable Use {
   spec earlier = old @history
   spec followed = (old self).sample_below((old self).cutoff())
   spec is_near = earlier.is_near(key, (old self).near_size())

@@ -3,7 +3,6 @@
 
 part proofs/window
 
-import hint
 import ./history { History }
 import ./recency as recencies
 import ./recency { Recency }
@@ -50,38 +49,15 @@ pub fn Window.touch(edit self, key: K) -> Size? {
   claim if result is some(distance) { distance == (old @uses).distance_of(key) }
   claim @uses == (old @uses).then(key) and @max_keys == old @max_keys
 
-  distance = if @max_keys == 0 {
-    none
-  } else {
-    slide(edit @recency, edit @candidates, @max_keys, key, @uses)
-  }
-
+  spec earlier = @uses
   @uses = proof_only(@uses.then(key))
-  distance
-}
+  if @max_keys == 0 { return none }
 
-fn slide<K: Key + Copy + Owned>(
-  edit recency: Recency<K>,
-  edit candidates: List<Size>,
-  max_keys: Size,
-  key: K,
-  earlier: ProofOnly<History<K>>,
-) -> Size? {
-  proved require holds_latest(recency, earlier, max_keys)
-  proved require max_keys > 0 and recency.size() <= max_keys
-
-  claim (result is not none) == earlier.is_near(key, max_keys)
-  claim if result is some(distance) { distance == earlier.distance_of(key) }
-  claim holds_latest(recency, earlier.then(key), max_keys) and recency.size() <= max_keys
-  claim if (old recency).is_sized_for(max_keys) { recency.is_sized_for(max_keys) }
-  claim candidates.size <= max((old candidates).size, max_keys + 1)
-
-  hint.no_inline()
-  spec before = recency
-  distance = recency.touch(key)
-  proof latest_after_use(before, recency, earlier, max_keys, key)
-  proof recencies.distances_are_under_size(recency)
-  if recency.size() > max_keys { forget_oldest(edit recency, edit candidates) }
+  spec before = @recency
+  distance = @recency.touch(key)
+  proof latest_after_use(before, @recency, earlier, @max_keys, key)
+  proof recencies.distances_are_under_size(@recency)
+  if @recency.size() > @max_keys { forget_oldest(edit @recency, edit @candidates) }
   distance
 }
 
