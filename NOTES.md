@@ -15,15 +15,19 @@ None.
 6. I'm never told to stop at a size where twice the room would still help much.
 7. However many uses I record, memory stays under a limit that depends only on `max_keys`, my near
    size and the size of my keys.
-8. A profile accounts for every use that I recorded, and counts none twice.
-9. What was really seen is never corrected. A profile has every repeat that `record` returned, and those
-   that were near, or came before sampling began, add just themselves to it.
+8. A profile accounts for every use that I recorded, and counts none twice. A period's profile does so for
+   just the uses between its two profiles.
+9. What was really seen is never corrected. A profile has every repeat that `record` returned for its
+   uses, and those that were near, or came before sampling began, add just themselves to it.
 10. However many keys pass, and whatever the seed or the hashes, every count at a distance under my near
     size is the one that a full scan would give.
 11. My near size never changes which keys are followed, and changes no distance or count before sampling
     begins.
 12. The share of all uses served never falls as the size grows, and is never more than the share of
     repeats served.
+13. Wherever a period's profile says that it's exact, it has just what a full scan of all my keys finds
+    for that period's uses. It says so at just the sizes where the later profile does.
+14. The period from a new profiler's profile to a later one gives the same answers as that later one.
 
 ## Other rules
 - More room is "helping much" while doubling it would serve at least 5% more of the repeats. A caller can
@@ -44,6 +48,11 @@ None.
 - A profile's bins round a distance of `max_keys` or more up, by under 0.4%.
 - A sampled profile adds an estimate of the skipped uses, corrected to agree with their true number. So
   a later profile may have fewer repeats in a bin than an earlier one.
+- A period's skipped uses are estimated from the sample of that period, and corrected to agree with their
+  own number. So its estimates needn't be the later profile's less the earlier's, and those of two periods
+  needn't add up to those of both together.
+- Two profiles of different profilers with the same settings are refused if the later lacks something that
+  the earlier counted. Otherwise they give a profile that means nothing.
 - For a knee, the last doubling is from half its size, rounded down, or from the previous knee if that's
   larger.
 - The same keys, limit, seed and near size always give the same profile.
