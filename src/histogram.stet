@@ -67,6 +67,23 @@ pub fn Histogram.add_all(edit self, other: Histogram) {
   for slot, weight in other.weights { @weights[slot] += weight }
 }
 
+// Whether this could be `earlier` with more weight added.
+pub fn Histogram.includes(self, earlier: Histogram) -> Bool {
+  if earlier.exact_below != @exact_below or earlier.weights.size > @weights.size { return false }
+  for slot, weight in earlier.weights {
+    if weight > @weights[slot] { return false }
+  }
+
+  true
+}
+
+// Returns the weight that has been added to `earlier`.
+pub fn Histogram.since(self, earlier: Histogram) -> Histogram {
+  var weights = copy @weights
+  for slot, weight in earlier.weights { weights[slot] -= weight }
+  Histogram { exact_below: @exact_below, weights }
+}
+
 pub fn Histogram.total(self) -> Weight { @weights.sum() }
 
 pub fn Histogram.scale_to(edit self, new_total: Size) {

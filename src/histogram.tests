@@ -53,3 +53,19 @@ test "scaling gives the new total, and each weight its part" (weights: List<u8>,
     expect 0 <= weight - before.weights[slot] * total / before.total() <= 1
   }
 }
+
+test "the weight since an earlier histogram is just what was added" (
+  before: List<(u16, u8)>,
+  after: List<(u16, u8)>,
+) {
+  var histogram = Histogram.new(100), added = Histogram.new(100)
+  for (distance, weight) in before { histogram.add(distance, weight) }
+  earlier = copy histogram
+  for (distance, weight) in after {
+    histogram.add(distance, weight)
+    added.add(distance, weight)
+  }
+
+  expect histogram.includes(earlier) and histogram.since(earlier).bins() == added.bins()
+  if added.total() > 0 { expect not earlier.includes(histogram) }
+}

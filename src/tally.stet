@@ -111,8 +111,42 @@ fn Tally.possible_distance(self, scaled: i128) -> Size {
   max(Size(min(scaled, @uses())), @near_size)
 }
 
-// Adds up what was seen and an estimate of the rest. Only the skipped uses are in doubt.
-pub fn Tally.profile(self, one_in: OneIn) -> Profile {
+// Whether this could be `earlier` with more uses added, which lowers no count.
+pub fn Tally.includes(self, earlier: Tally) -> Bool {
+  @near_size == earlier.near_size
+    and @skipped >= earlier.skipped
+    and @seen_first_uses >= earlier.seen_first_uses
+    and @seen_repeats - earlier.seen_repeats >= @exact_repeats - earlier.exact_repeats >= 0
+    and @seen.includes(earlier.seen)
+    and @unseen_first_uses >= earlier.unseen_first_uses
+    and @unseen.includes(earlier.unseen)
+}
+
+// Returns the tally of the uses that have been added to `earlier`.
+fn Tally.since(self, earlier: Tally) -> Tally {
+  Tally {
+    near_size: @near_size,
+    skipped: @skipped - earlier.skipped,
+    seen_first_uses: @seen_first_uses - earlier.seen_first_uses,
+    seen_repeats: @seen_repeats - earlier.seen_repeats,
+    exact_repeats: @exact_repeats - earlier.exact_repeats,
+    seen: @seen.since(earlier.seen),
+    unseen_first_uses: @unseen_first_uses - earlier.unseen_first_uses,
+    unseen: @unseen.since(earlier.unseen),
+  }
+}
+
+pub fn Tally.profile(self, one_in: OneIn) -> Profile { @profile_as_end_of(self, one_in) }
+
+// Profiles the uses that have been added to `earlier`. The counts are subtracted before they're
+// corrected, since a correction can leave a later profile with less in a bin than an earlier one.
+pub fn Tally.profile_since(self, earlier: Tally, one_in: OneIn) -> Profile {
+  @since(earlier).profile_as_end_of(self, one_in)
+}
+
+// Adds up what was seen and an estimate of the rest. Only the skipped uses are in doubt. `whole`
+// has these uses and any that came before them.
+fn Tally.profile_as_end_of(self, whole: Tally, one_in: OneIn) -> Profile {
   claim result.one_in == one_in and every bin in result.bins { bin.repeats > 0 }
   claim if one_in > 1 or @is_exact() {
     result.first_uses + result.bins.sum(bin => bin.repeats) == @use_count()
@@ -137,14 +171,14 @@ pub fn Tally.profile(self, one_in: OneIn) -> Profile {
     return profiles.of_bins(1, @seen_first_uses, @seen.bins(), @near_size)
   }
 
-  var histogram = @skipped_repeats(one_in)
+  var histogram = @skipped_repeats(whole, one_in)
   histogram.add_all(@seen)
   profiles.of_bins(one_in, Size(@uses() - histogram.total()), histogram.bins(), @near_size)
 }
 
 // Estimates which of the skipped uses were repeats. What the sample stands for seldom adds up to
 // the true number of skipped uses, so it's corrected until it does.
-fn Tally.skipped_repeats(self, one_in: OneIn) -> Histogram {
+fn Tally.skipped_repeats(self, whole: Tally, one_in: OneIn) -> Histogram {
   claim result.exact_below == @unseen.exact_below and result.is_empty_below(@near_size)
 
   var histogram = copy @unseen
@@ -152,7 +186,13 @@ fn Tally.skipped_repeats(self, one_in: OneIn) -> Histogram {
   unseen_uses = @unseen_first_uses + repeats
 
   // The exact repeats are left out, since chance had no part in them however many there were.
-  margin = chance_margin(@uses() - @exact_repeats, @seen_first_uses + @unseen_first_uses, one_in)
+  uses = @uses() - @exact_repeats
+
+  // The uses are shared among their own new keys, and the older ones that they may have gone back
+  // to. Counting just the new keys would put any error down to chance once the keys stop arriving.
+  // Counting all the older ones would leave a short period too little margin, and invent repeats.
+  keys = max(@scaled_first_uses(), min(uses, whole.scaled_first_uses()))
+  margin = if uses == 0 { 0.0 } else { chance_margin(uses, keys, one_in) }
   if F64(unseen_uses - @skipped).abs() <= margin {
     // The sample has a few keys too many or too few, which leaves the histogram's shape right.
     if repeats > 0 { histogram.scale_to(Size(@skipped * repeats / unseen_uses)) }
@@ -162,11 +202,14 @@ fn Tally.skipped_repeats(self, one_in: OneIn) -> Histogram {
     // with SHARDS". The first uses can still be trusted, since a busy key has only one.
     surplus = repeats - max(@skipped - @unseen_first_uses, 0)
     if surplus > 0 { histogram.remove_shortest(surplus) }
-    if surplus < 0 { @add_missing(edit histogram, -surplus, one_in) }
+    if surplus < 0 { whole.add_missing(edit histogram, -surplus, one_in) }
   }
 
   histogram
 }
+
+// The first uses that the sample stands for, before any correction.
+fn Tally.scaled_first_uses(self) -> Weight { @seen_first_uses + @unseen_first_uses }
 
 // Repeats that are missing belong first to busy keys like those in the sample, as far as chance
 // could have left those out. Heaping them all on one distance would show a knee that isn't there.

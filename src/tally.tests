@@ -107,3 +107,30 @@ test bins_past_near_size {
   5250, 50_000 => [(59, 50_000), (60, 250), (99, 1000)]
   1000, 7      => [(59, 7), (60, 100), (99, 100)]
 }
+
+// After 100,000 first uses at one in ten, a period has these uses, and its repeats are at 49.
+fn period_of(first_uses: Int, repeats: Int, skipped: Int) -> (Int, List<(Int, Int)>) {
+  var tally = Tally.new(1000)
+  for _ in 0..90_000 { tally.add_skipped() }
+  for _ in 0..10_000 { tally.add_first_use(10) }
+  earlier = copy tally
+  for _ in 0..skipped { tally.add_skipped() }
+  for _ in 0..first_uses { tally.add_first_use(10) }
+  for _ in 0..repeats { _ = tally.add_repeat(4, 10) }
+
+  period = tally.profile_since(earlier, 10)
+  (period.first_uses, period.bins.map(bin => (bin.distance, bin.repeats)))
+}
+
+// Chance explains an error of 9 * sqrt(uses), so a sample that stands for 1000 uses could be of up
+// to 1327, and an empty one of up to 81. That holds whether or not the period has new keys.
+test period_of {
+  0, 0, 0      => (0, [])
+  50, 50, 900  => (500, [(49, 500)])
+  100, 0, 1227 => (1327, [])
+  100, 0, 1228 => (1000, [(9, 328)])
+  0, 100, 1200 => (0, [(49, 1300)])
+  0, 0, 80     => (80, [])
+  0, 0, 82     => (0, [(9, 82)])
+  1, 1, 0      => (1, [(49, 1)])
+}
