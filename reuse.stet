@@ -261,7 +261,7 @@ pub fn Profiler.profile(self) -> Profile {
 
   prove sample_of(@history, @scrambler, sampling.limit_after(0)) == @history
   proof recencies.size_counts_keys(@recency)
-  @tally.profile(@current_cutoff.one_in)
+  profiles.of_profiler(@tally, @current_cutoff.one_in, @scrambler)
 }
 
 // Says whether this key is in the sample now. A near repeat is reported even if it isn't.

@@ -2,12 +2,19 @@
 
 part proofs/profile
 
+import ./sampling { OneIn, Scrambler }
+import ./tally { Tally }
+
 const default_min_gain = 0.05
 
 // `distance` other keys came between each of these repeats and the previous use of its key.
 pub data Bin { distance: Size, repeats: Size }
 
-// What a profiler had seen at one moment. Later uses don't change it.
+// What a period needs to know of the profiler at each of its ends. The tally has the key limit and
+// the near size, and each seed has a scrambler of its own.
+type Checkpoint { scrambler: Scrambler, tally: Tally }
+
+// What a profiler had seen at one moment, or between two. Later uses don't change it.
 pub type Profile {
   // One key in this many was being followed. Unless that's 1, the first uses and the distances of
   // `near_size` or more are estimates, and sizes there that are closer together than this can't be
@@ -20,6 +27,8 @@ pub type Profile {
   pub readonly bins: List<Bin>,
   // The number of repeats before each bin, and then in all of them.
   totals: List<Size>,
+  // A period's profile has none.
+  checkpoint: Checkpoint? = none,
 }
   claim is_ascending(@bins)
   claim @totals.size == @bins.size + 1
@@ -49,6 +58,35 @@ internal fn of_bins(
   var totals: List<Size> = [0]
   for at, bin in bins { totals.push(totals[at] + bin.repeats) }
   Profile { one_in, near_size, first_uses, bins, totals }
+}
+
+// Returns a profile of all of a profiler's uses, at which a period can start or end.
+pub fn of_profiler(tally: Tally, one_in: OneIn, scrambler: Scrambler) -> Profile {
+  Profile { ..tally.profile(one_in), checkpoint: Checkpoint { scrambler, tally } }
+}
+
+// Returns the profile of just the uses after `earlier` was taken and before this was. A repeat
+// keeps its distance even if its key's previous use came before, and a first use is a key's first
+// ever. It has this profile's rate, and is exact at the same sizes.
+//
+//     for key in warm_up { profiler.record(key) }
+//     warm = profiler.profile()
+//     for key in rest { profiler.record(key) }
+//     steady = profiler.profile().since(warm)
+//
+// It panics if `earlier` has more uses, if the key limits, seeds or near sizes differ, or if either
+// is itself a period's profile. Both have to come from one profiler, but two profilers with the
+// same settings can't always be told apart, and then the answer means nothing.
+pub fn Profile.since(self, earlier: Profile) -> Profile {
+  end = @checkpoint else panic("the later profile is itself a period's")
+  start = earlier.checkpoint else panic("the earlier profile is itself a period's")
+  if start.tally.seen.exact_below != end.tally.seen.exact_below { panic("the key limits differ") }
+  if start.scrambler != end.scrambler { panic("the seeds differ") }
+  if earlier.near_size != @near_size { panic("the near sizes differ") }
+  if earlier.uses() > @uses() { panic("the earlier profile has more uses than the later") }
+  if not end.tally.includes(start.tally) { panic("the profiles are of different profilers") }
+
+  end.tally.profile_since(start.tally, @one_in)
 }
 
 pub fn Profile.is_exact(self) -> Bool { @one_in == 1 }
