@@ -59,6 +59,19 @@ fn check_two_loops_and_a_scan(seed: u64) {
   insist((share - 0.647).abs() <= 0.02, "the estimate is within 2 points")
 }
 
+fn check_period_after_a_scan(seed: u64) {
+  var profiler = Profiler<Int>.new(seed: seed, near_size: near_size)
+  for key in 0..1_000_000 { profiler.record(key) }
+  earlier = profiler.profile()
+  for at in 0..100_000 { profiler.record(1_000_000 + at % 100) }
+
+  period = profiler.profile().since(earlier)
+  insist(period.uses() == 100_000, "the period has just the loop's uses")
+  insist(near_bins(period) == [Bin { distance: 99, repeats: 99_900 }], "its repeats are exact")
+  insist(period.share_of_uses_served(100) == 0.999, "100 serves all but its first uses")
+  insist(period.is_exact_at(1000) and not period.is_exact_at(1001), "it's exact up to 1000")
+}
+
 fn check_largest_near_size() {
   start = Clock.monotonic()
   profile = scan_and_loop(Profiler.new(near_size: 16_384), 100_000, 16_000, 1000)
@@ -71,6 +84,7 @@ fn main() {
     check_few_busy_keys(u64(seed))
     check_edge_of_near_size(u64(seed))
     check_two_loops_and_a_scan(u64(seed))
+    check_period_after_a_scan(u64(seed))
   }
 
   check_largest_near_size()

@@ -106,3 +106,50 @@ test "a later busy key's repeats aren't added to those that were counted exactly
   profile = profile_of(keys, sample_size, u64(each(0..6)))
   expect repeats_at(profile, 499) == 49_500 and is_near(profile.repeats_within(100), 20_000)
 }
+
+// The profile of the keys in `during`, which are used after those in `before`.
+fn period_of(before: [Int], during: [Int], max_keys: Size, seed: u64) -> Profile {
+  var profiler = Profiler<Int>.new(max_keys, seed)
+  for key in before { profiler.record(key) }
+  earlier = profiler.profile()
+  for key in during { profiler.record(key) }
+  profiler.profile().since(earlier)
+}
+
+test "a sampled period is close to the exact one, whatever came before" {
+  var rng = random.new(1)
+  keys = List.filled_by(100_000, _ => rng.below(12_000))
+  before = each([], keys[..500], keys[..30_000].reversed(), loop_and_then_scan())
+  exact = period_of(before, keys, 1_000_000, 0)
+  sampled = period_of(before, keys, sample_size, 0)
+  expect exact.is_exact() and sampled.one_in >= 8 and sampled.uses() == keys.size
+  for distance in [500, 1000, 2000, 4000, 8000, 16_000] {
+    expect (share(sampled, distance) - share(exact, distance)).abs() <= 0.06
+  }
+}
+
+test "a short period of keys that never return shows no repeats" {
+  keys = List.filled_by(52_000, at => at)
+  period = period_of(keys[..50_000], keys[50_000..], sample_size, u64(each(0..6)))
+  expect period.first_uses == 2000 and period.bins.is_empty()
+}
+
+test "a period with one busy key and no new ones has no first uses" {
+  period = period_of(loop_and_then_scan(), List.filled(20_000, 0), sample_size, u64(each(0..6)))
+  expect period.first_uses == 0 and period.repeats_within(100) >= 19_999
+}
+
+// The busy key isn't followed, so the earlier profile has its repeats only as a correction. The
+// later one puts them down to chance, and drops them.
+test "a period isn't spoiled by a correction that the later profile takes back" {
+  var profiler = Profiler<Int>.new(sample_size)
+  for key in 0..20_000 { profiler.record(key) }
+  for _ in 0..5000 { profiler.record(0) }
+  earlier = profiler.profile()
+  for key in 20_000..200_000 { profiler.record(key) }
+  later = profiler.profile()
+  expect earlier.repeats() > 4000 and later.repeats() == 0
+
+  period = later.since(earlier)
+  expect period.first_uses == 180_000 and period.bins.is_empty()
+}
