@@ -20,7 +20,7 @@ pub spec fn Histogram.bytes(self) -> Int { 16 * @weights.size }
 pub fn Histogram.new(exact_below: Size) -> Histogram { Histogram { exact_below } }
 
 // Whether every distance so far has had a slot of its own.
-pub spec fn Histogram.is_exact(self) -> Bool { @weights.size <= @exact_below }
+pub fn Histogram.is_exact(self) -> Bool { @weights.size <= @exact_below }
 
 pub spec fn Histogram.weight_in(self, slot: Int) -> Int {
   if 0 <= slot < @weights.size { @weights[slot] } else { 0 }
@@ -79,6 +79,14 @@ pub fn Histogram.includes(self, earlier: Histogram) -> Bool {
 
 // Returns the weight that has been added to `earlier`.
 pub fn Histogram.since(self, earlier: Histogram) -> Histogram {
+  claim result.exact_below == @exact_below and result.is_exact() == @is_exact()
+  claim result.weights.sum() == @weights.sum() - earlier.weights.sum()
+  claim every slot: Int {
+    result.weight_in(slot) == @weight_in(slot) - earlier.weight_in(slot)
+  }
+
+  claim if earlier.weights.is_empty() { result == self }
+
   var weights = copy @weights
   for slot, weight in earlier.weights { weights[slot] -= weight }
   Histogram { exact_below: @exact_below, weights }

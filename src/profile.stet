@@ -33,6 +33,21 @@ pub type Profile {
   claim is_ascending(@bins)
   claim @totals.size == @bins.size + 1
   claim every at, total in @totals { total == @bins[..at].sum(bin => bin.repeats) }
+  claim if @checkpoint is some(checkpoint) {
+    sums_up(checkpoint.tally, @one_in, @near_size, @first_uses, @bins)
+  }
+
+// Whether these have all of the tally's uses, and just what it saw wherever they're exact.
+spec fn sums_up(tally: Tally, one_in: Int, near_size: Int, first_uses: Int, bins: [Bin]) -> Bool {
+  near_size == tally.near_size
+    and first_uses + bins.sum(bin => bin.repeats) == tally.use_count()
+    and (if one_in == 1 { tally.is_exact() and first_uses == tally.seen_first_uses })
+    and every distance: Int {
+      if one_in == 1 or 0 <= distance < near_size {
+        repeats_at(bins, distance) == tally.seen.weight_in(distance)
+      }
+    }
+}
 
 pub spec fn is_ascending(bins: [Bin]) -> Bool {
   every j in 0..bins.size {
@@ -53,7 +68,7 @@ internal fn of_bins(
   proved require is_ascending(bins)
 
   claim result.one_in == one_in and result.first_uses == first_uses and result.bins == bins
-  claim result.near_size == near_size
+  claim result.near_size == near_size and result.is_period()
 
   var totals: List<Size> = [0]
   for at, bin in bins { totals.push(totals[at] + bin.repeats) }
@@ -62,6 +77,8 @@ internal fn of_bins(
 
 // Returns a profile of all of a profiler's uses, at which a period can start or end.
 pub fn of_profiler(tally: Tally, one_in: OneIn, scrambler: Scrambler) -> Profile {
+  require one_in > 1 or tally.is_exact()
+
   Profile { ..tally.profile(one_in), checkpoint: Checkpoint { scrambler, tally } }
 }
 
@@ -78,6 +95,20 @@ pub fn of_profiler(tally: Tally, one_in: OneIn, scrambler: Scrambler) -> Profile
 // is itself a period's profile. Both have to come from one profiler, but two profilers with the
 // same settings can't always be told apart, and then the answer means nothing.
 pub fn Profile.since(self, earlier: Profile) -> Profile {
+  claim result.is_period() and not @is_period() and not earlier.is_period()
+  claim result.uses() == @uses() - earlier.uses()
+  claim result.one_in == @one_in and result.near_size == @near_size == earlier.near_size
+  claim every bin in result.bins { bin.repeats > 0 }
+
+  spec both_exact = @is_exact() and earlier.is_exact()
+  claim if both_exact { result.first_uses == @first_uses - earlier.first_uses }
+  claim every distance: Int {
+    if both_exact or 0 <= distance < @near_size {
+      repeats_at(result.bins, distance)
+        == repeats_at(@bins, distance) - repeats_at(earlier.bins, distance)
+    }
+  }
+
   end = @checkpoint else panic("the later profile is itself a period's")
   start = earlier.checkpoint else panic("the earlier profile is itself a period's")
   if start.tally.seen.exact_below != end.tally.seen.exact_below { panic("the key limits differ") }
@@ -88,6 +119,9 @@ pub fn Profile.since(self, earlier: Profile) -> Profile {
 
   end.tally.profile_since(start.tally, @one_in)
 }
+
+// Whether it came from `since`, and not straight from a profiler.
+pub spec fn Profile.is_period(self) -> Bool { @checkpoint is none }
 
 pub fn Profile.is_exact(self) -> Bool { @one_in == 1 }
 

@@ -43,7 +43,7 @@ pub spec fn Tally.use_count(self) -> Int { @skipped + @seen_first_uses + @seen_r
 pub spec fn Tally.bytes(self) -> Int { @seen.bytes() + @unseen.bytes() }
 
 // Whether nothing has been skipped or rounded.
-pub spec fn Tally.is_exact(self) -> Bool { @skipped == 0 and @seen.is_exact() }
+pub fn Tally.is_exact(self) -> Bool { @skipped == 0 and @seen.is_exact() }
 
 // Whether it holds just these first uses, and repeats at just these distances.
 pub spec fn Tally.matches(self, first_uses: Int, distances: [Int]) -> Bool {
@@ -147,6 +147,8 @@ pub fn Tally.profile_since(self, earlier: Tally, one_in: OneIn) -> Profile {
 // Adds up what was seen and an estimate of the rest. Only the skipped uses are in doubt. `whole`
 // has these uses and any that came before them.
 fn Tally.profile_as_end_of(self, whole: Tally, one_in: OneIn) -> Profile {
+  proved require whole.near_size == @near_size
+
   claim result.one_in == one_in and every bin in result.bins { bin.repeats > 0 }
   claim if one_in > 1 or @is_exact() {
     result.first_uses + result.bins.sum(bin => bin.repeats) == @use_count()
@@ -179,6 +181,8 @@ fn Tally.profile_as_end_of(self, whole: Tally, one_in: OneIn) -> Profile {
 // Estimates which of the skipped uses were repeats. What the sample stands for seldom adds up to
 // the true number of skipped uses, so it's corrected until it does.
 fn Tally.skipped_repeats(self, whole: Tally, one_in: OneIn) -> Histogram {
+  proved require whole.near_size == @near_size
+
   claim result.exact_below == @unseen.exact_below and result.is_empty_below(@near_size)
 
   var histogram = copy @unseen
