@@ -1,6 +1,7 @@
 // Rules that span several calls. This file is only here for its proofs, and users can't import it.
 
 import ./reuse { Hashed, History, MaxKeys, Profile, Profiler, Use }
+import ./src/history as histories
 import ./src/profile as profiles
 
 // Whatever came before, a followed key is a repeat exactly when it has been used already. So a key
@@ -70,6 +71,84 @@ proof fn bins_add_up(profile: Profile, distances: [Int], limit: Int) {
     prove profile.bins.sum(bin => if bin.distance <= limit { bin.repeats } else { 0 })
       == profile.bins.sum(bin => if bin.distance <= limit - 1 { bin.repeats } else { 0 })
         + profiles.repeats_at(profile.bins, limit)
+  }
+}
+
+// From a new profiler to the period after its first `start` uses. Wherever that says that it's
+// exact, it has just what a scan of all the keys finds for the period's uses.
+pub fn period_after(
+  keys: [Int],
+  start: Size,
+  max_keys: MaxKeys,
+  seed: u64,
+  near_size: Size,
+) -> Profile {
+  spec scan = History<Int> { keys }
+  spec distances = scan.distances_after(start)
+
+  claim result.uses() == keys.size - start
+  claim every size: Size {
+    result.is_exact_at(size) == (scan.key_count() <= max_keys or size <= near_size)
+  }
+
+  claim if result.is_exact() { result.first_uses == keys.size - start - distances.size }
+  claim every distance: Int {
+    if result.is_exact() or 0 <= distance < near_size {
+      profiles.repeats_at(result.bins, distance) == distances.count_of(distance)
+    }
+  }
+
+  var profiler = Profiler<Int>.new(max_keys, seed, near_size)
+  record_all(edit profiler, keys[..start])
+  earlier = profiler.profile()
+  record_all(edit profiler, keys[start..])
+  prove profiler.history.keys == keys
+  proof histories.split_distances(scan, start)
+  profiler.profile().since(earlier)
+}
+
+// The period from a new profiler's profile has all that the later one's answers come from.
+pub fn whole_period_and_profile(
+  keys: [Int],
+  max_keys: MaxKeys,
+  seed: u64,
+  near_size: Size,
+) -> (Profile, Profile) {
+  claim result.0.bins == result.1.bins and result.0.first_uses == result.1.first_uses
+  claim result.0.one_in == result.1.one_in and result.0.near_size == result.1.near_size
+
+  var profiler = Profiler<Int>.new(max_keys, seed, near_size)
+  earlier = profiler.profile()
+  record_all(edit profiler, keys)
+  later = profiler.profile()
+  (later.since(earlier), later)
+}
+
+// Whatever two profilers it comes from, a period is only given if their settings match. It keeps
+// every repeat that `record` returned between them.
+pub fn period_between(earlier: Profiler<Int>, later: Profiler<Int>) -> Profile {
+  claim earlier.history.keys.size <= later.history.keys.size
+  claim earlier.max_keys == later.max_keys and earlier.near_size() == later.near_size()
+  claim every key: Int { earlier.hash_of(key) == later.hash_of(key) }
+
+  claim result.one_in == later.one_in()
+  claim every distance in 0..later.max_keys {
+    profiles.repeats_at(result.bins, distance)
+      >= later.times_returned(distance) - earlier.times_returned(distance)
+  }
+
+  later.profile().since(earlier.profile())
+}
+
+fn record_all(edit profiler: Profiler<Int>, keys: [Int]) {
+  claim profiler.history.keys == (old profiler).history.keys + keys
+  claim profiler.max_keys == (old profiler).max_keys
+  claim profiler.near_size() == (old profiler).near_size()
+
+  for at, key in keys {
+    invariant profiler.history.keys == (old profiler).history.keys + keys[..at]
+
+    profiler.record(key)
   }
 }
 

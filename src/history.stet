@@ -56,3 +56,15 @@ pub spec fn History.distances(self) -> [Int] {
   earlier = @without_last()
   earlier.distances() + if earlier.keys.has(last) { [earlier.distance_of(last)] } else { [] }
 }
+
+// The distance of each repeat that comes after the first `start` uses. The scan still goes back
+// through all of them.
+pub spec fn History.distances_after(self, start: Int) -> [Int] {
+  decreases @keys.size
+
+  if @keys.size <= start { return [] }
+  last = @keys.last() else return []
+  earlier = @without_last()
+  earlier.distances_after(start)
+    + if earlier.keys.has(last) { [earlier.distance_of(last)] } else { [] }
+}

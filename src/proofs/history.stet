@@ -64,3 +64,14 @@ pub proof fn distance_one_more<K: Key + Copy + Owned>(uses: History<K>, last: K,
     uses.then(last).distance_of(key) >= uses.distance_of(key)
   }
 }
+
+pub proof fn split_distances<K: Key + Copy + Owned>(uses: History<K>, start: Int) {
+  require 0 <= start <= uses.keys.size
+  decreases uses.keys.size
+
+  spec before = History { keys: uses.keys[..start] }
+  claim uses.distances() == before.distances() + uses.distances_after(start)
+  claim before.key_count() <= uses.key_count()
+
+  if uses.keys.size > start { split_distances(uses.without_last(), start) }
+}
