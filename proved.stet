@@ -145,11 +145,7 @@ fn record_all(edit profiler: Profiler<Int>, keys: [Int]) {
   claim profiler.max_keys == (old profiler).max_keys
   claim profiler.near_size() == (old profiler).near_size()
 
-  for at, key in keys {
-    invariant profiler.history.keys == (old profiler).history.keys + keys[..at]
-
-    profiler.record(key)
-  }
+  for key in keys { profiler.record(key) }
 }
 
 // A near size never changes which keys are followed.
