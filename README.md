@@ -44,6 +44,7 @@ demo/main.stet is a larger program to start from, which sizes a shop's page cach
 | `bins` | The histogram, as a `distance` and its `repeats`, shortest first. |
 | `uses()`, `first_uses`, `repeats()` | The last two add up to the first, which is always exact. |
 | `is_exact()`, `one_in` | Whether every key was followed, or else one in how many. |
+| `since(earlier)` | The profile of just the uses between an earlier profile and this one. |
 
 A share of the repeats, or its size, is none if there are no repeats. A share of all uses, or its size,
 is none if there are no uses.
@@ -87,6 +88,35 @@ fn main() {
 **Shares of the repeats, their sizes and the knees still rest on an estimated total of repeats,** even at
 a size that's exact. For a firm figure, use `share_of_uses_served`.
 
+## Profiling a period
+To see one day alone, or to leave out a warm-up, take a profile at each end and call
+`later.since(earlier)`. A repeat belongs to the period in which it happened, at the distance that it had,
+even if its key's previous use came before. A first use is a key's first ever.
+
+```stet
+import local/reuse { Profiler }
+
+fn main() {
+  var profiler = Profiler<Int>.new()
+  for key in 0..1000 { profiler.record(key) }
+  warm = profiler.profile()
+  for at in 0..4000 { profiler.record(at % 1000) }
+
+  steady = profiler.profile().since(warm)
+  Console.print("{steady.uses()} uses, {steady.first_uses} first uses")  // 4000 and 0
+  if steady.share_of_uses_served(1000) is some(share) { Console.print("{share}") }  // 1, and not 0.8
+}
+```
+
+A period's profile answers the same questions as any other. It has the later profile's `one_in`, and is
+exact at the same sizes. Its other counts are estimated from that period's sample, so those of two days
+needn't add up to those of both together.
+
+`since` panics if the earlier profile has more uses than the later, if their key limits, seeds or near
+sizes differ, or if either is itself a period's profile. **Both have to come from one profiler.** Two
+profilers with the same settings can't always be told apart, so mixing their profiles either panics or
+gives an answer that means nothing.
+
 ## How close a sample gets
 Once sampling begins, everything but `uses()` and the counts under the near size is an estimate. These
 are from bench/main.stet, with the default limit, ten million uses and ten seeds. The error is the widest
@@ -106,7 +136,10 @@ These errors only reach the counts at distances of the near size or more.
   default limit, a few keys that have under about 2.5% of the uses can be missed altogether, and their
   repeats taken for first uses. Most seeds miss them alike, so seeds that agree may still be wrong.
 - If the pattern of use changes after sampling begins, an error in a later pattern can be put down to an
-  earlier one. That has moved a share by 9 points, so use a new profiler for each pattern if you can.
+  earlier one. That has moved a share by 9 points, so profile each pattern as a period of its own if you can.
+- A period's estimates rest on about one in `one_in` of its own uses, so a short period's are rough, and
+  busy keys are more easily missed. If it has under `9 * (one_in - 1)` uses that aren't near repeats, and
+  none of those was followed, they're all taken for first uses.
 - An estimate that comes out under the near size is raised to it. So a knee at `near_size + 1` may
   really lie further out, or not be there at all. A larger near size will tell.
 - Where each doubling gains close to `min_gain`, a small error can add a knee or remove one.
@@ -128,6 +161,10 @@ where runs differed by up to half. They're averages, since an occasional use vis
 | A million Int keys, all as likely | 7 ns | 55 | 90 | 90 |
 | The same as Texts | 25 | 130 | 100 | 170 |
 | 10,000 Int keys, which are all followed | 60 | 125 | 135 | 110 |
+
+A profile keeps a copy of its profiler's histograms, so that a period can start or end at it. With the
+default limit, a profile of random keys took about 0.7 MB, of which the copy was 0.25 to 0.65 MB. The
+copy can take up to 32 bytes for each of `max_keys`, and 410,000 more. A period's profile has no copy.
 
 ## What's proved
 These hold for any call that returns. Those about keys are proved for Int, u8, Text and `List<Text>`
@@ -172,12 +209,23 @@ proved.stet, and src/history.stet says what a full scan is.
 - `knees` lists every knee in order, and nothing else. At each, the histogram gains at least `min_gain`
   from the last doubling, not counting what the previous knee serves, and less from the next.
 
+**Periods,** from profilers of Int keys
+- `uses()` is the true number of uses in the period. The bins are in order, and none is empty.
+- It has the later profile's `one_in`, and `is_exact_at` is true for just the same sizes.
+- At each distance under the near size, it has just the repeats that a scan of all the keys finds in the
+  period. If it's exact, that holds for every distance, and for its first uses.
+- It has every repeat that `record` returned in the period at a distance under `max_keys`.
+- The period from a new profiler's profile has the later one's bins, first uses, rate and near size.
+- `since` never returns if the earlier has more uses, if the key limits or near sizes differ, if the seeds
+  give some key different hashes, or if either profile is a period's.
+- What's said above of the shares, sizes and knees holds for a period's profile too.
+
 Shares are compared as F64s. If your own claims rely on the Profiler's, `stet prove` proves those again
 for your keys, whose `hash` then mustn't be able to panic.
 
 ## What's only tested
-- How a sampled profile divides the skipped uses between first uses and bins, and how close that comes
-  to the exact profile. Nothing is proved about how evenly the hashes spread the keys.
+- How a sampled profile or period divides the skipped uses between first uses and bins, and how close
+  that comes to the exact one. Nothing is proved about how evenly the hashes spread the keys.
 - That a sampled profile keeps the repeats at `max_keys` or more, and that near repeats and those from
   before sampling began have no part in its estimate.
 - The time that a use takes. test/near.stet allows ten seconds for sixteen million, with a near size of
@@ -185,7 +233,7 @@ for your keys, whose `hash` then mustn't be able to panic.
 - The memory that a whole program takes. test/memory.stet allows it to grow by 8 MB through a loop over a
   hundred million keys, and through shorter runs with a near size.
 - The default values of `max_keys`, `seed`, `near_size` and `min_gain`.
-- That calls return, and don't panic.
+- That calls return, and don't panic. That includes `since`, for any two profiles of one profiler in order.
 
 Indexes and arithmetic that aren't proved safe are checked at run time, as are the ranges of
 `max_keys` (at least 1), `near_size` (0 to `max_keys`), `share` (0 to 1) and `min_gain` (over 0, up to 1).
