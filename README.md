@@ -136,7 +136,7 @@ These errors only reach the counts at distances of the near size or more.
   default limit, a few keys that have under about 2.5% of the uses can be missed altogether, and their
   repeats taken for first uses. Most seeds miss them alike, so seeds that agree may still be wrong.
 - If the pattern of use changes after sampling begins, an error in a later pattern can be put down to an
-  earlier one. That has moved a share by 9 points, so profile each pattern as a period of its own if you can.
+  earlier one. That has moved a share by 9 points, so profile each pattern as a period if you can.
 - A period's estimates rest on about one in `one_in` of its own uses, so a short period's are rough, and
   busy keys are more easily missed. If it has under `9 * (one_in - 1)` uses that aren't near repeats, and
   none of those was followed, they're all taken for first uses.

@@ -136,19 +136,15 @@ fn Tally.since(self, earlier: Tally) -> Tally {
   }
 }
 
-pub fn Tally.profile(self, one_in: OneIn) -> Profile { @profile_as_end_of(self, one_in) }
-
 // Profiles the uses that have been added to `earlier`. The counts are subtracted before they're
 // corrected, since a correction can leave a later profile with less in a bin than an earlier one.
 pub fn Tally.profile_since(self, earlier: Tally, one_in: OneIn) -> Profile {
-  @since(earlier).profile_as_end_of(self, one_in)
+  @since(earlier).profile(one_in, earlier.scaled_first_uses())
 }
 
-// Adds up what was seen and an estimate of the rest. Only the skipped uses are in doubt. `whole`
-// has these uses and any that came before them.
-fn Tally.profile_as_end_of(self, whole: Tally, one_in: OneIn) -> Profile {
-  proved require whole.near_size == @near_size
-
+// Adds up what was seen and an estimate of the rest. Only the skipped uses are in doubt. For a
+// period, `older_keys` is about how many keys were used before it.
+pub fn Tally.profile(self, one_in: OneIn, older_keys: Weight = 0) -> Profile {
   claim result.one_in == one_in and every bin in result.bins { bin.repeats > 0 }
   claim if one_in > 1 or @is_exact() {
     result.first_uses + result.bins.sum(bin => bin.repeats) == @use_count()
@@ -173,16 +169,14 @@ fn Tally.profile_as_end_of(self, whole: Tally, one_in: OneIn) -> Profile {
     return profiles.of_bins(1, @seen_first_uses, @seen.bins(), @near_size)
   }
 
-  var histogram = @skipped_repeats(whole, one_in)
+  var histogram = @skipped_repeats(one_in, older_keys)
   histogram.add_all(@seen)
   profiles.of_bins(one_in, Size(@uses() - histogram.total()), histogram.bins(), @near_size)
 }
 
 // Estimates which of the skipped uses were repeats. What the sample stands for seldom adds up to
 // the true number of skipped uses, so it's corrected until it does.
-fn Tally.skipped_repeats(self, whole: Tally, one_in: OneIn) -> Histogram {
-  proved require whole.near_size == @near_size
-
+fn Tally.skipped_repeats(self, one_in: OneIn, older_keys: Weight) -> Histogram {
   claim result.exact_below == @unseen.exact_below and result.is_empty_below(@near_size)
 
   var histogram = copy @unseen
@@ -195,7 +189,8 @@ fn Tally.skipped_repeats(self, whole: Tally, one_in: OneIn) -> Histogram {
   // The uses are shared among their own new keys, and the older ones that they may have gone back
   // to. Counting just the new keys would put any error down to chance once the keys stop arriving.
   // Counting all the older ones would leave a short period too little margin, and invent repeats.
-  keys = max(@scaled_first_uses(), min(uses, whole.scaled_first_uses()))
+  new_keys = @scaled_first_uses()
+  keys = max(new_keys, min(uses, new_keys + older_keys))
   margin = if uses == 0 { 0.0 } else { chance_margin(uses, keys, one_in) }
   if F64(unseen_uses - @skipped).abs() <= margin {
     // The sample has a few keys too many or too few, which leaves the histogram's shape right.
@@ -206,7 +201,7 @@ fn Tally.skipped_repeats(self, whole: Tally, one_in: OneIn) -> Histogram {
     // with SHARDS". The first uses can still be trusted, since a busy key has only one.
     surplus = repeats - max(@skipped - @unseen_first_uses, 0)
     if surplus > 0 { histogram.remove_shortest(surplus) }
-    if surplus < 0 { whole.add_missing(edit histogram, -surplus, one_in) }
+    if surplus < 0 { @add_missing(edit histogram, -surplus, one_in) }
   }
 
   histogram
