@@ -181,7 +181,7 @@ proved.stet, and src/history.stet says what a full scan is.
   has.
 - A use is skipped exactly when it isn't a near repeat and its key's hash isn't below the cutoff. A key's
   hash never changes, and the cutoff never rises.
-- The cutoff is always at the first of the steps in NOTES.md at which the followed keys fit.
+- The cutoff falls by the steps in NOTES.md, and stops at the first where the followed keys fit.
 - With or without a near size, the same Int keys give the same cutoff, followed keys and `kept_keys()`.
 
 **Memory**
@@ -198,16 +198,6 @@ proved.stet, and src/history.stet says what a full scan is.
 - At each distance under the near size, any profile has just the repeats of a full scan.
 - `is_exact_at` is true just for an exact profile, or a size up to the near size.
 - A sampled profile still has every repeat that `record` returned at a distance under `max_keys`.
-- `share_within` and `share_served` are the share of the histogram's repeats at those distances.
-  `share_within` is between 0 and 1, and never falls as the distance grows.
-- `size_for` serves the share that you asked for, and no smaller size does. It and the shares are none
-  only if there are no repeats.
-- `share_of_uses_served` is the histogram's repeats under that size, as a share of `uses()`. It never
-  falls as the size grows, is never more than `share_served`, and is none only if there are no uses.
-- `size_for_share_of_uses` serves the share that you asked for, and no smaller size does. It's none just
-  if no size does, or there are no uses.
-- `knees` lists every knee in order, and nothing else. At each, the histogram gains at least `min_gain`
-  from the last doubling, not counting what the previous knee serves, and less from the next.
 
 **Periods,** from profilers of Int keys
 - `uses()` is the true number of uses in the period. The bins are in order, and none is empty.
@@ -216,12 +206,29 @@ proved.stet, and src/history.stet says what a full scan is.
   period. If it's exact, that holds for every distance, and for its first uses.
 - It has every repeat that `record` returned in the period at a distance under `max_keys`.
 - The period from a new profiler's profile has the later one's bins, first uses, rate and near size.
-- `since` never returns if the earlier has more uses, if the key limits or near sizes differ, if the seeds
-  give some key different hashes, or if either profile is a period's.
-- What's said above of the shares, sizes and knees holds for a period's profile too.
+- `since` gives no answer if the earlier profile has more uses, if the two differ in their key limits,
+  their near sizes or any key's hash, or if either is itself a period's.
 
-Shares are compared as F64s. If your own claims rely on the Profiler's, `stet prove` proves those again
-for your keys, whose `hash` then mustn't be able to panic.
+**Shares, sizes and knees,** of any profile or period
+
+These are proved to agree with the profile's own histogram. **Where that's an estimate, so are they:** a
+size may really serve more or less than it's said to, and a much smaller one may do as well.
+
+- `share_within` is the share of the repeats at that distance or less. It's between 0 and 1, and never
+  falls as the distance grows. `share_served` is the share at distances under that size.
+- `size_for` is the smallest size that serves the share that you asked for. It and those two shares are
+  none only if there are no repeats.
+- `share_of_uses_served` is the repeats at distances under that size, as a share of `uses()`. It never
+  falls as the size grows, is never more than `share_served`, and is none only if there are no uses.
+- `size_for_share_of_uses` is the smallest size that serves that share of all uses. It's none just if no
+  size does, or there are no uses.
+- `knees` lists every knee in order, and nothing else. At each, the last doubling gains at least
+  `min_gain`, not counting what the previous knee serves, and the next doubling gains less.
+
+Shares are compared as F64s.
+
+If your own claims rely on the Profiler's, `stet prove` proves those again for your keys, whose `hash`
+then mustn't be able to panic.
 
 ## What's only tested
 - How a sampled profile or period divides the skipped uses between first uses and bins, and how close
