@@ -1,0 +1,66 @@
+// Repeats that are spread over very many keys have to keep their share beside a steady loop.
+
+import reuse { Profile, Profiler }
+
+const seed_count = 100
+
+fn insist(holds: Bool, what: Str) {
+  if not holds { panic("expected that {what}") }
+}
+
+// Each round uses the keys that were new these many rounds ago, and then the next few of a loop.
+data Pattern { lags: List<Int>, per_round: Int, length: Int }
+
+// Returns the profile of all the rounds, and that of the period after the first `warm_up` of them.
+fn run(take profiler: Profiler<Int>, pattern: Pattern, rounds: Int, warm_up: Int) -> [Profile; 2] {
+  var warm = profiler.profile(), next = 0
+  for round in 0..rounds {
+    if round == warm_up { warm = profiler.profile() }
+    for lag in pattern.lags { profiler.record(1_000_000 + round - lag) }
+    for _ in 0..pattern.per_round {
+      profiler.record(next)
+      next = if next + 1 == pattern.length { 0 } else { next + 1 }
+    }
+  }
+
+  whole = profiler.profile()
+  [whole, whole.since(warm)]
+}
+
+fn million_rounds(seed: u64, pattern: Pattern) -> [Profile; 2] {
+  run(Profiler.new(seed: seed), pattern, 1_000_000, 500_000)
+}
+
+fn insist_on_percent(profile: Profile, size: Size, expected: F64, seed: u64) {
+  percent = 100.0 * (profile.share_of_uses_served(size) else panic("there are uses"))
+  insist(
+    (percent - expected).abs() <= 1.0,
+    "{size} serves {expected}% with seed {seed}, and not {percent.to_fixed(2)}%",
+  )
+}
+
+fn check_later_second_uses(seed: u64) {
+  [whole, period] = million_rounds(seed, Pattern { lags: [0, 400], per_round: 16, length: 20_000 })
+  insist_on_percent(whole, 15_000, 5.55, seed)
+  insist_on_percent(period, 15_000, 5.56, seed)
+}
+
+fn check_second_uses_at_once(seed: u64) {
+  [whole, _] = million_rounds(seed, Pattern { lags: [0, 0], per_round: 13, length: 12_000 })
+  insist_on_percent(whole, 9000, 6.67, seed)
+  insist(whole.size_for_share_of_uses(0.1) is some(size) and size > 9000, "10% takes the loop")
+}
+
+fn check_four_uses(seed: u64) {
+  pattern = Pattern { lags: [0, 200, 400, 600], per_round: 16, length: 20_000 }
+  [whole, _] = million_rounds(seed, pattern)
+  insist_on_percent(whole, 15_000, 15.0, seed)
+}
+
+fn main() {
+  for seed in 0..seed_count {
+    check_later_second_uses(u64(seed))
+    check_second_uses_at_once(u64(seed))
+    check_four_uses(u64(seed))
+  }
+}
