@@ -1,8 +1,10 @@
 // Repeats that are spread over very many keys have to keep their share beside a steady loop.
 
+import random
 import reuse { Profile, Profiler }
 
 const seed_count = 100
+const drawn_count = 1000
 
 fn insist(holds: Bool, what: Str) {
   if not holds { panic("expected that {what}") }
@@ -57,7 +59,52 @@ fn check_four_uses(seed: u64) {
   insist_on_percent(whole, 15_000, 15.0, seed)
 }
 
+// Each power of ten is as likely as the next.
+fn draw_up_to(edit rng: random.Rng, limit: F64) -> Int {
+  limit.pow(rng.float()).to_int() else panic("it's under the limit")
+}
+
+// Draws a loop of any length beside keys that are each used a few times, and counts their repeats.
+// Returns false if the two return too much alike for a size to part them.
+fn check_drawn_pattern(edit rng: random.Rng, seed: u64) -> Bool {
+  (max_keys, rounds) = (4096, 100_000)
+  (uses_per_key, gap) = (rng.between(2, 4), draw_up_to(edit rng, 10_000.0) - 1)
+  (per_round, length) = (rng.between(1, 20), draw_up_to(edit rng, 100_000.0))
+  warm_up = rng.between(rounds / 3, rounds * 3 / 4)
+
+  // A loop's keys come between, and so does each key that's partway through its uses.
+  thin_distance = gap * uses_per_key + min(gap * per_round, length)
+  rounds_per_pass = length / per_round
+  loop_distance = length + rounds_per_pass + min(rounds_per_pass, gap) * (uses_per_key - 1)
+  farther = max(thin_distance, loop_distance)
+  if farther < 5000 or 8 * min(thin_distance, loop_distance) > farther { return false }
+
+  pattern = Pattern { lags: List.filled_by(uses_per_key, at => at * gap), per_round, length }
+  [whole, period] = run(Profiler.new(max_keys, seed), pattern, rounds, warm_up)
+  for (profile, keys, repeats) in [
+    (whole, rounds, (rounds - gap) * (uses_per_key - 1)),
+    (period, rounds - warm_up, (rounds - warm_up) * (uses_per_key - 1)),
+  ] {
+    nearer = profile.repeats_within(farther / 2)
+    found = if thin_distance < loop_distance { nearer } else { profile.repeats() - nearer }
+
+    // A sample of this many keys can be out by four standard errors, and chance may add four more.
+    allowed = 8.0 * F64(repeats) * (F64(profile.one_in) / F64(keys)).sqrt()
+    insist(
+      F64(found - repeats).abs() <= allowed,
+      "{pattern} with seed {seed} has about {repeats} thin repeats, and not {found}",
+    )
+  }
+
+  true
+}
+
 fn main() {
+  var rng = random.new(1), checked = 0
+  while checked < drawn_count {
+    if check_drawn_pattern(edit rng, u64(checked)) { checked += 1 }
+  }
+
   for seed in 0..seed_count {
     check_later_second_uses(u64(seed))
     check_second_uses_at_once(u64(seed))
