@@ -62,6 +62,7 @@ pub type Profiler<K: Key + Copy + Owned + Hashed> {
   // Apart from the maps of the keys, these are all that grows. Spare room in a list isn't counted.
   claim @recency.timeline.bytes() + @tally.bytes() + @window.bytes()
     <= 37 * @max_keys + 13 * @tally.near_size + 410_000
+  claim @tally.groups.bytes() <= 7100 * min(@max_keys, 64)
   claim every distance in 0..@tally.near_size {
     @tally.seen.weight_in(distance) == @history.distances().count_of(distance)
   }
@@ -173,7 +174,8 @@ pub inline fn Profiler.record(edit self, key: K) -> ignorable Use {
   proof histories.count_one_more(@history, key)
   prove if @one_in() == 1 { @recency.uses == @history }
 
-  is_followed = @follows(key)
+  hash = @hash_of(key)
+  is_followed = @current_cutoff.admits(hash)
   @history = proof_only(@history.then(key))
   if @window.touch(key) is some(distance) {
     // The sample needs this use too, since it comes between the uses of other keys.
@@ -188,9 +190,11 @@ pub inline fn Profiler.record(edit self, key: K) -> ignorable Use {
   }
 
   one_in = @current_cutoff.one_in
-  if @recency.touch(key) is some(between) { return :repeat(@tally.add_repeat(between, one_in)) }
+  if @recency.touch(key) is some(between) {
+    return :repeat(@tally.add_repeat(hash, between, one_in))
+  }
 
-  @tally.add_first_use(one_in)
+  @tally.add_first_use(hash, one_in)
   if @recency.size() > @max_keys {
     thin(edit @recency, edit @current_cutoff, @scrambler, @max_keys, @history)
   }

@@ -69,9 +69,13 @@ pub fn Histogram.add_all(edit self, other: Histogram) {
 
 // Whether this could be `earlier` with more weight added.
 pub fn Histogram.includes(self, earlier: Histogram) -> Bool {
-  if earlier.exact_below != @exact_below or earlier.weights.size > @weights.size { return false }
-  for slot, weight in earlier.weights {
-    if weight > @weights[slot] { return false }
+  earlier.exact_below == @exact_below and includes(@weights, earlier.weights)
+}
+
+pub fn includes(later: [Weight], earlier: [Weight]) -> Bool {
+  if earlier.size > later.size { return false }
+  for slot, weight in earlier {
+    if weight > later[slot] { return false }
   }
 
   true
@@ -87,9 +91,13 @@ pub fn Histogram.since(self, earlier: Histogram) -> Histogram {
 
   claim if earlier.weights.is_empty() { result == self }
 
-  var weights = copy @weights
-  for slot, weight in earlier.weights { weights[slot] -= weight }
-  Histogram { exact_below: @exact_below, weights }
+  Histogram { exact_below: @exact_below, weights: added(@weights, earlier.weights) }
+}
+
+pub fn added(later: [Weight], earlier: [Weight]) -> List<Weight> {
+  var weights = copy later
+  for slot, weight in earlier { weights[slot] -= weight }
+  weights
 }
 
 pub fn Histogram.total(self) -> Weight { @weights.sum() }
@@ -181,6 +189,9 @@ pub fn Histogram.bins(self) -> List<Bin> {
 
   bins
 }
+
+// Returns the distance of the bin that this one is counted in.
+pub fn Histogram.rounded(self, distance: Size) -> Size { @longest_in(@slot_for(distance)) }
 
 // Past the exact distances, a slot is like a small float, with an exponent and some leading bits.
 fn Histogram.slot_for(self, distance: Size) -> Size {

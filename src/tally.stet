@@ -1,9 +1,10 @@
 // Scales what's seen of a sample of the keys up to all of them.
 
+import ./groups { Groups }
 import ./histogram { Histogram, Weight }
 import ./profile as profiles
 import ./profile { Profile, repeats_at }
-import ./sampling { OneIn }
+import ./sampling { Hash, OneIn }
 
 // How far the scaled counts may stray from the true number of uses, in standard errors, and still
 // be put down to chance.
@@ -25,21 +26,29 @@ pub type Tally {
   // repeats.
   unseen_first_uses: Weight = 0,
   pub readonly unseen: Histogram,
+  // The same uses again, by their keys' hashes.
+  pub readonly groups: Groups,
 }
   claim @unseen.exact_below == @seen.exact_below
+  claim @groups.count() == @seen.exact_below.clamp(1, 64)
   claim @seen.weights.sum() == @seen_repeats
   claim @near_size <= @seen.exact_below and @unseen.is_empty_below(@near_size)
 
 pub fn Tally.new(exact_below: Size, near_size: Size = 0) -> Tally {
   require near_size <= exact_below
 
-  Tally { near_size, seen: Histogram.new(exact_below), unseen: Histogram.new(exact_below) }
+  Tally {
+    near_size,
+    seen: Histogram.new(exact_below),
+    unseen: Histogram.new(exact_below),
+    groups: Groups.new(exact_below),
+  }
 }
 
 // `uses`, for claims, where the sum has no limit.
 pub spec fn Tally.use_count(self) -> Int { @skipped + @seen_first_uses + @seen_repeats }
 
-// The size of its histograms.
+// The size of its histograms, apart from those of the groups.
 pub spec fn Tally.bytes(self) -> Int { @seen.bytes() + @unseen.bytes() }
 
 // Whether nothing has been skipped or rounded.
@@ -56,9 +65,10 @@ pub fn Tally.uses(self) -> Size { @skipped + @seen_first_uses + @seen_repeats }
 
 pub fn Tally.add_skipped(edit self) { @skipped += 1 }
 
-pub fn Tally.add_first_use(edit self, one_in: OneIn) {
+pub fn Tally.add_first_use(edit self, hash: Hash, one_in: OneIn) {
   @seen_first_uses += 1
   @unseen_first_uses += one_in - 1
+  if one_in > 1 { @groups.add_first_use(hash, one_in - 1) }
 }
 
 // Adds a repeat at its true distance. It stands only for itself, even if its key is followed.
@@ -78,7 +88,7 @@ pub fn Tally.add_near_repeat(edit self, distance: Size) {
 
 // Adds a repeat that isn't near, and had `followed_between` followed keys since its last use.
 // Returns its distance among all the keys.
-pub fn Tally.add_repeat(edit self, followed_between: Size, one_in: OneIn) -> Size {
+pub fn Tally.add_repeat(edit self, hash: Hash, followed_between: Size, one_in: OneIn) -> Size {
   claim if one_in == 1 and @near_size <= followed_between <= (old self).uses() {
     result == followed_between
   }
@@ -101,7 +111,13 @@ pub fn Tally.add_repeat(edit self, followed_between: Size, one_in: OneIn) -> Siz
   distance = @possible_distance(i128(followed_between + 1) * one_in - 1)
   @seen_repeats += 1
   @seen.add(distance, 1)
-  if one_in == 1 { @exact_repeats += 1 } else { @unseen.add(distance, one_in - 1) }
+  if one_in == 1 {
+    @exact_repeats += 1
+  } else {
+    @unseen.add(distance, one_in - 1)
+    @groups.add_repeat(@unseen.rounded(distance), hash, one_in - 1)
+  }
+
   distance
 }
 
@@ -120,6 +136,7 @@ pub fn Tally.includes(self, earlier: Tally) -> Bool {
     and @seen.includes(earlier.seen)
     and @unseen_first_uses >= earlier.unseen_first_uses
     and @unseen.includes(earlier.unseen)
+    and @groups.includes(earlier.groups)
 }
 
 // Returns the tally of the uses that have been added to `earlier`.
@@ -133,6 +150,7 @@ fn Tally.since(self, earlier: Tally) -> Tally {
     seen: @seen.since(earlier.seen),
     unseen_first_uses: @unseen_first_uses - earlier.unseen_first_uses,
     unseen: @unseen.since(earlier.unseen),
+    groups: @groups.since(earlier.groups),
   }
 }
 

@@ -1,8 +1,8 @@
 test "a sample that's scaled past the range of an Int still gives a profile" {
   one_in = 1 << 56
   var tally = Tally.new(10)
-  tally.add_first_use(one_in)
-  for _ in 0..1000 { _ = tally.add_repeat(9, one_in) }
+  tally.add_first_use(0, one_in)
+  for _ in 0..1000 { _ = tally.add_repeat(0, 9, one_in) }
   profile = tally.profile(one_in)
   expect profile.first_uses == 1 and profile.repeats_within(1001) == 1000
 }
@@ -12,9 +12,9 @@ test "a sample that's scaled past the range of an Int still gives a profile" {
 fn tally_with_uses(uses: Int) -> Tally {
   var tally = Tally.new(1000)
   for _ in 0..uses - 600 { tally.add_skipped() }
-  for _ in 0..400 { tally.add_first_use(10) }
+  for _ in 0..400 { tally.add_first_use(0, 10) }
   for at in 0..200 {
-    _ = tally.add_repeat(if at < 100 { 4 } else { 9 }, 10)
+    _ = tally.add_repeat(0, if at < 100 { 4 } else { 9 }, 10)
   }
 
   tally
@@ -42,8 +42,8 @@ test bins_with_uses {
 test "repeats that are sooner than the sample can tell rest on one followed key" {
   var tally = Tally.new(1000)
   for _ in 0..8500 { tally.add_skipped() }
-  for _ in 0..400 { tally.add_first_use(10) }
-  for _ in 0..100 { _ = tally.add_repeat(0, 2) }
+  for _ in 0..400 { tally.add_first_use(0, 10) }
+  for _ in 0..100 { _ = tally.add_repeat(0, 0, 2) }
   expect tally.profile(10).bins.map(bin => (bin.distance, bin.repeats)) == [(1, 515), (9, 4485)]
 }
 
@@ -55,13 +55,13 @@ type Step = first_uses(u8) | repeats(u8, Distance) | skips(u8)
 // distance of 0 keep the number of uses from limiting any other distance.
 fn profile_after(count: Int, distance: Distance, steps: [Step], one_in: Rate) -> Profile {
   var tally = Tally.new(1000)
-  for _ in 0..20 { tally.add_first_use(1) }
-  for _ in 0..200 { _ = tally.add_repeat(0, 1) }
-  for _ in 0..count { _ = tally.add_repeat(distance, 1) }
+  for _ in 0..20 { tally.add_first_use(0, 1) }
+  for _ in 0..200 { _ = tally.add_repeat(0, 0, 1) }
+  for _ in 0..count { _ = tally.add_repeat(0, distance, 1) }
   for step in steps {
     match step {
-      :first_uses(uses) => for _ in 0..uses { tally.add_first_use(one_in) }
-      :repeats(uses, between) => for _ in 0..uses { _ = tally.add_repeat(between, one_in) }
+      :first_uses(uses) => for _ in 0..uses { tally.add_first_use(0, one_in) }
+      :repeats(uses, between) => for _ in 0..uses { _ = tally.add_repeat(0, between, one_in) }
       :skips(uses) => for _ in 0..Int(uses) * (one_in - 1) { tally.add_skipped() }
     }
   }
@@ -88,10 +88,10 @@ test "repeats from before sampling add themselves to a profile, and change nothi
 fn bins_past_near_size(uses: Int, near_repeats: Int) -> List<(Int, Int)> {
   var tally = Tally.new(1000, 60)
   for _ in 0..uses - 600 { tally.add_skipped() }
-  for _ in 0..400 { tally.add_first_use(10) }
+  for _ in 0..400 { tally.add_first_use(0, 10) }
   for _ in 0..near_repeats { tally.add_near_repeat(59) }
   for at in 0..200 {
-    _ = tally.add_repeat(if at < 100 { 4 } else { 9 }, 10)
+    _ = tally.add_repeat(0, if at < 100 { 4 } else { 9 }, 10)
   }
 
   tally.profile(10).bins.map(bin => (bin.distance, bin.repeats))
@@ -112,11 +112,11 @@ test bins_past_near_size {
 fn period_of(first_uses: Int, repeats: Int, skipped: Int) -> (Int, List<(Int, Int)>) {
   var tally = Tally.new(1000)
   for _ in 0..90_000 { tally.add_skipped() }
-  for _ in 0..10_000 { tally.add_first_use(10) }
+  for _ in 0..10_000 { tally.add_first_use(0, 10) }
   earlier = copy tally
   for _ in 0..skipped { tally.add_skipped() }
-  for _ in 0..first_uses { tally.add_first_use(10) }
-  for _ in 0..repeats { _ = tally.add_repeat(4, 10) }
+  for _ in 0..first_uses { tally.add_first_use(0, 10) }
+  for _ in 0..repeats { _ = tally.add_repeat(0, 4, 10) }
 
   period = tally.profile_since(earlier, 10)
   (period.first_uses, period.bins.map(bin => (bin.distance, bin.repeats)))

@@ -1,0 +1,31 @@
+test "each doubling of the distance has eight bands" {
+  expect [0, 1, 15, 16, 17, 18, 31, 32].map(distance => band_for(distance))
+    == [1, 2, 16, 17, 17, 18, 24, 25]
+  for distance in 8..5000 { expect band_for(2 * distance) == band_for(distance) + 8 }
+}
+
+test "a key's uses all go to one group" {
+  var groups = Groups.new(3)
+  groups.add_first_use(4, 10)
+  groups.add_repeat(1, 4, 20)
+  groups.add_repeat(0, 5, 30)
+  expect groups.weights == [0, 10, 0, 0, 0, 30, 0, 20, 0]
+}
+
+test "the weight since earlier groups is just what was added" (
+  max_keys: u8,
+  before: List<(u8, u8, u8)>,
+  after: List<(u8, u8, u8)>,
+) {
+  var groups = Groups.new(max_keys), added = Groups.new(max_keys)
+  for (distance, hash, weight) in before { groups.add_repeat(distance, hash, weight) }
+  earlier = copy groups
+  for (distance, hash, weight) in after {
+    groups.add_repeat(distance, hash, weight)
+    added.add_repeat(distance, hash, weight)
+  }
+
+  added.weights.grow_to(groups.weights.size, 0)
+  expect groups.includes(earlier) and groups.since(earlier) == added
+  if added.weights.sum() > 0 { expect not earlier.includes(groups) }
+}
