@@ -28,6 +28,8 @@ None.
 13. Wherever a period's profile says that it's exact, it has just what a full scan of all my keys finds
     for that period's uses. It says so at just the sizes where the later profile does.
 14. The period from a new profiler's profile to a later one gives the same answers as that later one.
+15. Repeats that are spread thinly over very many keys keep their share of the uses, to within chance,
+    whatever loop runs beside them. That holds for a period too.
 
 ## Other rules
 - More room is "helping much" while doubling it would serve at least 5% more of the repeats. A caller can

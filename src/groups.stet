@@ -10,6 +10,9 @@ const max_groups = 64
 // distance.
 const bands_per_doubling = 8
 
+// The weight that each group has in one band.
+pub type Band = List<Weight>
+
 pub type Groups {
   count: Int,
   // The weight that each group has in band 0, then in band 1, and so on.
@@ -52,9 +55,22 @@ pub fn Groups.since(self, earlier: Groups) -> Groups {
   Groups { count: @count, weights: histogram.added(@weights, earlier.weights) }
 }
 
+// Returns the bands in order. That of the first uses is always there.
+pub fn Groups.bands(self) -> List<Band> {
+  if @weights.is_empty() { return [List.filled(@count, 0)] }
+  @weights.chunks(@count).map(band => copy band)
+}
+
 pub fn band_for(distance: Size) -> Size {
   claim 1 <= result < 441
 
   shift = (u64(distance) / (2 * bands_per_doubling)).bit_width()
   1 + shift * bands_per_doubling + (distance >> shift)
+}
+
+// Returns the longest distance that a band of repeats has.
+pub fn longest_in(band: Size) -> Size {
+  if band <= bands_per_doubling { return band - 1 }
+  shift = (band - 1) / bands_per_doubling - 1
+  ((bands_per_doubling + (band - 1) % bands_per_doubling + 1) << shift) - 1
 }

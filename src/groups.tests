@@ -4,6 +4,12 @@ test "each doubling of the distance has eight bands" {
   for distance in 8..5000 { expect band_for(2 * distance) == band_for(distance) + 8 }
 }
 
+test "a band ends where the next begins" {
+  for band in 1..430 {
+    expect band_for(longest_in(band)) == band and band_for(longest_in(band) + 1) == band + 1
+  }
+}
+
 test "a key's uses all go to one group" {
   var groups = Groups.new(3)
   groups.add_first_use(4, 10)

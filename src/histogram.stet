@@ -1,5 +1,6 @@
 // Counts repeats by distance, in memory that grows only with the logarithm of the longest.
 
+import ./groups { band_for }
 import ./profile { Bin, is_ascending, repeats_at }
 
 // Past the exact distances, each doubling has 2^8 slots, so a distance is rounded up by under 0.4%.
@@ -102,10 +103,18 @@ pub fn added(later: [Weight], earlier: [Weight]) -> List<Weight> {
 
 pub fn Histogram.total(self) -> Weight { @weights.sum() }
 
-pub fn Histogram.scale_to(edit self, new_total: Size) {
+// Gives each band of distances a new total, and keeps the shape within it.
+pub fn Histogram.scale_bands(edit self, totals: [Size]) {
   claim stays_empty(old @weights, @weights)
 
-  scale(edit @weights, new_total)
+  var start = 0
+  for slot in 0..@weights.size {
+    band = band_for(@longest_in(slot))
+    if slot + 1 == @weights.size or band_for(@longest_in(slot + 1)) != band {
+      scale(edit @weights[start..slot + 1], totals[band])
+      start = slot + 1
+    }
+  }
 }
 
 // Changes the total and keeps the shape. It rounds the running total and not each weight, so that
@@ -122,45 +131,6 @@ fn scale(edit weights: [Weight], new_total: Weight) {
     old_so_far += weight
     weight = old_so_far * new_total / old_total - new_so_far
     new_so_far += weight
-  }
-}
-
-// The first `slots` slots, which hold the repeats that are served by `size`.
-pub data Head { slots: Size, size: Int, weight: Weight }
-
-// Returns the head with the most weight for the root of its size, or none if there's no weight. The
-// fewer keys that a weight rests on, the more it depends on which of them are in the sample. Sizes
-// under `min_size` count as that.
-pub fn Histogram.least_certain_head(self, min_size: Int) -> Head? {
-  var best: Head? = none, best_score = 0.0, total: Weight = 0
-  for slot, weight in @weights {
-    total += weight
-    size = max(@longest_in(slot) + 1, min_size)
-    score = F64(total) / F64(size).sqrt()
-    if score > best_score {
-      (best, best_score) = (Head { slots: slot + 1, size, weight: total }, score)
-    }
-  }
-
-  best
-}
-
-// Shares this much more weight among the head's slots, in proportion to what they have.
-pub fn Histogram.grow(edit self, head: Head, amount: Weight) {
-  claim stays_empty(old @weights, @weights)
-
-  scale(edit @weights[..head.slots], head.weight + amount)
-}
-
-// Takes this much weight away, starting from the shortest distance.
-pub fn Histogram.remove_shortest(edit self, amount: Weight) {
-  claim stays_empty(old @weights, @weights)
-
-  var left = amount
-  for edit weight in @weights {
-    removed = min(weight, left)
-    weight -= removed
-    left -= removed
   }
 }
 

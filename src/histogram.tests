@@ -35,19 +35,21 @@ test "a distance of a trillion takes a few thousand slots" {
   expect histogram.weights.size < 9000
 }
 
-test "weight is removed from the shortest distances first" {
-  var histogram = Histogram.new(10)
-  for distance in [1, 4, 7] { histogram.add(distance, 5) }
-  histogram.remove_shortest(7)
-  expect histogram.bins().map(bin => (bin.distance, bin.repeats)) == [(4, 3), (7, 5)]
-  expect histogram.total() == 8
+test "each band is scaled by itself" {
+  var histogram = Histogram.new(100)
+  for distance in [1, 32, 35, 36] { histogram.add(distance, 5) }
+  var totals: List<Size> = List.filled(band_for(36) + 1, 0)
+  totals[band_for(32)] = 30
+  totals[band_for(36)] = 2
+  histogram.scale_bands(totals)
+  expect histogram.bins().map(bin => (bin.distance, bin.repeats)) == [(32, 15), (35, 15), (36, 2)]
 }
 
 test "scaling gives the new total, and each weight its part" (weights: List<u8>, total: u16) {
   var histogram = Histogram.new(weights.size + 1)
   for distance, weight in weights + [1] { histogram.add(distance, weight) }
   before = copy histogram
-  histogram.scale_to(total)
+  scale(edit histogram.weights, total)
   expect histogram.total() == total
   for slot, weight in histogram.weights {
     expect 0 <= weight - before.weights[slot] * total / before.total() <= 1

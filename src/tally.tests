@@ -7,44 +7,53 @@ test "a sample that's scaled past the range of an Int still gives a profile" {
   expect profile.first_uses == 1 and profile.repeats_within(1001) == 1000
 }
 
-// Four hundred first uses were followed, at one in ten, and then a hundred repeats at a distance of
-// 49 and a hundred at 99. They stand for 6000 uses.
-fn tally_with_uses(uses: Int) -> Tally {
-  var tally = Tally.new(1000)
-  for _ in 0..uses - 600 { tally.add_skipped() }
-  for _ in 0..400 { tally.add_first_use(0, 10) }
-  for at in 0..200 {
-    _ = tally.add_repeat(0, if at < 100 { 4 } else { 9 }, 10)
-  }
-
+// At one in ten, 384 first uses and 128 repeats at a distance of 99 were followed, and they're
+// spread evenly over the groups. So were a hundred repeats at 49, of just four keys. They all stand
+// for 6120 uses.
+fn tally_with_uses(uses: Int, near_size: Size = 0) -> Tally {
+  var tally = Tally.new(1000, near_size)
+  for _ in 0..uses - 612 { tally.add_skipped() }
+  for hash in 0..384 { tally.add_first_use(hash, 10) }
+  for hash in 0..128 { _ = tally.add_repeat(hash, 9, 10) }
+  for at in 0..100 { _ = tally.add_repeat(at % 4, 4, 10) }
   tally
 }
 
-fn bins_with_uses(uses: Int) -> List<(Int, Int)> {
-  tally_with_uses(uses).profile(10).bins.map(bin => (bin.distance, bin.repeats))
+fn bins_of(profile: Profile) -> List<(Int, Int)> {
+  profile.bins.map(bin => (bin.distance, bin.repeats))
 }
 
-// Three standard errors are 14.2% of the true number of uses, so chance explains 5253 to 6995. Past
-// that, it explains up to 1800 missing repeats at the distances that were seen.
+fn bins_with_uses(uses: Int) -> List<(Int, Int)> { bins_of(tally_with_uses(uses).profile(10)) }
+
+// The four keys have a standard error of 459, and chance explains up to 2168 missing uses. Past
+// that, it explains 1377. The other keys only lose uses once the four have none left to lose.
 test bins_with_uses {
-  6000 => [(49, 1000), (99, 1000)]
-  6990 => [(49, 1165), (99, 1165)]
-  5256 => [(49, 876), (99, 876)]
-  7000 => [(49, 1500), (99, 1500)]
-  9000 => [(9, 1200), (49, 1900), (99, 1900)]
-  5250 => [(49, 250), (99, 1000)]
-  4500 => [(49, 100), (99, 400)]
-  1000 => [(49, 100), (99, 100)]
+  6120 => [(49, 1000), (99, 1280)]
+  8288 => [(49, 3168), (99, 1280)]
+  8289 => [(9, 792), (49, 2377), (99, 1280)]
+  9000 => [(9, 1503), (49, 2377), (99, 1280)]
+  5500 => [(49, 380), (99, 1280)]
+  5220 => [(49, 100), (99, 1280)]
+  1012 => [(49, 100), (99, 228)]
 }
 
-// These repeats stand for 100 skipped ones, which are 111 uses at one in ten. One followed key
-// stands for ten, so chance explains 3 * 111 * sqrt(9 / 10) more.
+// These repeats stand for 100 skipped ones, all of one key, so their standard error is about 105.
 test "repeats that are sooner than the sample can tell rest on one followed key" {
   var tally = Tally.new(1000)
   for _ in 0..8500 { tally.add_skipped() }
-  for _ in 0..400 { tally.add_first_use(0, 10) }
+  for hash in 0..400 { tally.add_first_use(hash, 10) }
   for _ in 0..100 { _ = tally.add_repeat(0, 0, 2) }
-  expect tally.profile(10).bins.map(bin => (bin.distance, bin.repeats)) == [(1, 515), (9, 4485)]
+  expect bins_of(tally.profile(10)) == [(1, 513), (9, 4487)]
+}
+
+// One key's groups would give its 1000 uses a standard error of 1046. The thousand keys that come
+// between its uses give them one of 94.
+test "one followed key that returns late doesn't excuse the loss of a busy one" {
+  var tally = Tally.new(1000)
+  for _ in 0..3456 + 900 + 2000 { tally.add_skipped() }
+  for hash in 0..384 { tally.add_first_use(hash, 10) }
+  for _ in 0..100 { _ = tally.add_repeat(0, 99, 10) }
+  expect bins_of(tally.profile(10)) == [(9, 1719), (999, 1281)]
 }
 
 type Rate = Int where 2 <= it <= 10
@@ -60,8 +69,8 @@ fn profile_after(count: Int, distance: Distance, steps: [Step], one_in: Rate) ->
   for _ in 0..count { _ = tally.add_repeat(0, distance, 1) }
   for step in steps {
     match step {
-      :first_uses(uses) => for _ in 0..uses { tally.add_first_use(0, one_in) }
-      :repeats(uses, between) => for _ in 0..uses { _ = tally.add_repeat(0, between, one_in) }
+      :first_uses(uses) => for hash in 0..Int(uses) { tally.add_first_use(hash, one_in) }
+      :repeats(uses, between) => for _ in 0..uses { _ = tally.add_repeat(between, between, one_in) }
       :skips(uses) => for _ in 0..Int(uses) * (one_in - 1) { tally.add_skipped() }
     }
   }
@@ -86,26 +95,19 @@ test "repeats from before sampling add themselves to a profile, and change nothi
 
 // The same sample as `tally_with_uses`, with a near size of 60.
 fn bins_past_near_size(uses: Int, near_repeats: Int) -> List<(Int, Int)> {
-  var tally = Tally.new(1000, 60)
-  for _ in 0..uses - 600 { tally.add_skipped() }
-  for _ in 0..400 { tally.add_first_use(0, 10) }
+  var tally = tally_with_uses(uses, 60)
   for _ in 0..near_repeats { tally.add_near_repeat(59) }
-  for at in 0..200 {
-    _ = tally.add_repeat(0, if at < 100 { 4 } else { 9 }, 10)
-  }
-
-  tally.profile(10).bins.map(bin => (bin.distance, bin.repeats))
+  bins_of(tally.profile(10))
 }
 
-// No correction reaches under the near size, and the near repeats don't widen the margin for
-// chance.
+// No correction reaches under the near size, and the near repeats have no part in it.
 test bins_past_near_size {
-  6000, 0      => [(60, 1000), (99, 1000)]
-  6990, 7      => [(59, 7), (60, 1165), (99, 1165)]
-  7000, 50_000 => [(59, 50_000), (60, 1500), (99, 1500)]
-  9000, 0      => [(60, 3100), (99, 1900)]
-  5250, 50_000 => [(59, 50_000), (60, 250), (99, 1000)]
-  1000, 7      => [(59, 7), (60, 100), (99, 100)]
+  6120, 0      => [(60, 1000), (99, 1280)]
+  8288, 7      => [(59, 7), (60, 3168), (99, 1280)]
+  8289, 50_000 => [(59, 50_000), (60, 3169), (99, 1280)]
+  9000, 0      => [(60, 3880), (99, 1280)]
+  5500, 50_000 => [(59, 50_000), (60, 380), (99, 1280)]
+  1012, 7      => [(59, 7), (60, 100), (99, 228)]
 }
 
 // After 100,000 first uses at one in ten, a period has these uses, and its repeats are at 49.
@@ -115,22 +117,22 @@ fn period_of(first_uses: Int, repeats: Int, skipped: Int) -> (Int, List<(Int, In
   for _ in 0..10_000 { tally.add_first_use(0, 10) }
   earlier = copy tally
   for _ in 0..skipped { tally.add_skipped() }
-  for _ in 0..first_uses { tally.add_first_use(0, 10) }
-  for _ in 0..repeats { _ = tally.add_repeat(0, 4, 10) }
+  for hash in 0..first_uses { tally.add_first_use(hash, 10) }
+  for hash in 0..repeats { _ = tally.add_repeat(hash, 4, 10) }
 
   period = tally.profile_since(earlier, 10)
-  (period.first_uses, period.bins.map(bin => (bin.distance, bin.repeats)))
+  (period.first_uses, bins_of(period))
 }
 
-// Chance explains an error of 9 * sqrt(uses), so a sample that stands for 1000 uses could be of up
-// to 1327, and an empty one of up to 81. That holds whether or not the period has new keys.
+// A followed use in each of half the groups leaves room for 240 more by chance, and an empty sample
+// for 144. That holds whether or not the period has new keys.
 test period_of {
-  0, 0, 0      => (0, [])
-  50, 50, 900  => (500, [(49, 500)])
-  100, 0, 1227 => (1327, [])
-  100, 0, 1228 => (1000, [(9, 328)])
-  0, 100, 1200 => (0, [(49, 1300)])
-  0, 0, 80     => (80, [])
-  0, 0, 82     => (0, [(9, 82)])
-  1, 1, 0      => (1, [(49, 1)])
+  0, 0, 0     => (0, [])
+  50, 50, 900 => (500, [(49, 500)])
+  32, 0, 528  => (560, [])
+  32, 0, 529  => (320, [(9, 241)])
+  0, 32, 528  => (0, [(49, 560)])
+  0, 0, 144   => (144, [])
+  0, 0, 145   => (0, [(9, 145)])
+  1, 1, 0     => (1, [(49, 1)])
 }
