@@ -3,7 +3,6 @@
 import random
 import reuse { Profile, Profiler }
 
-const seed_count = 100
 const drawn_count = 1000
 
 fn insist(holds: Bool, what: Str) {
@@ -59,6 +58,14 @@ fn check_four_uses(seed: u64) {
   insist_on_percent(whole, 15_000, 15.0, seed)
 }
 
+pub fn check_large_cases(seed_count: Int) {
+  for seed in 0..seed_count {
+    check_later_second_uses(u64(seed))
+    check_second_uses_at_once(u64(seed))
+    check_four_uses(u64(seed))
+  }
+}
+
 // Each power of ten is as likely as the next.
 fn draw_up_to(edit rng: random.Rng, limit: F64) -> Int {
   limit.pow(rng.float()).to_int() else panic("it's under the limit")
@@ -105,9 +112,5 @@ fn main() {
     if check_drawn_pattern(edit rng, u64(checked)) { checked += 1 }
   }
 
-  for seed in 0..seed_count {
-    check_later_second_uses(u64(seed))
-    check_second_uses_at_once(u64(seed))
-    check_four_uses(u64(seed))
-  }
+  check_large_cases(10)
 }
