@@ -27,6 +27,42 @@ test "the default seed doesn't favor key 0" {
   expect Scrambler.new(0).scramble(0) > hash_count / 100
 }
 
+// Every list of up to three of these.
+fn short_lists<T: Copy + Owned>(items: [T]) -> List<List<T>> {
+  var lists: List<List<T>> = [[]]
+  for first in items {
+    lists.push([first])
+    for second in items {
+      lists.push([first, second])
+      for third in items { lists.push([first, second, third]) }
+    }
+  }
+
+  lists
+}
+
+// The keys have to be told apart, and followed no more than any others are. That means that the
+// lowest hash isn't a hundredth of what's usual for so many, and that about an eighth are admitted.
+fn expect_unfavored<K: Hashed>(keys: [K]) {
+  hashes = keys.map(key => Scrambler.new(0).scramble(key.hash()))
+  expect hashes.all(hash => hash > hash_count / (100 * keys.size))
+  expect Set.of(hashes).size == keys.size
+
+  excess = hashes.count(hash => hash < hash_count / 8) - keys.size / 8
+  expect excess * excess <= 16 * keys.size / 8
+}
+
+test "the default seed favors no simple key" {
+  numbers = List.filled_by(2001, at => at - 1000) + [Int.min_value(), Int.max_value()]
+  texts: List<Text> = ["", " ", "0", "1", "a", "/"]
+  expect_unfavored(numbers)
+  expect_unfavored(texts)
+  expect_unfavored(short_lists(texts))
+  expect_unfavored(short_lists(numbers[998..1010]))
+  expect_unfavored(short_lists(short_lists([0, 1])))
+  expect_unfavored(short_lists(short_lists(short_lists([0])[..2])))
+}
+
 test "a number hashes alike in each type that can hold it" (n: u8) {
   hashes = [Int(n).hash(), i32(n).hash(), u16(n).hash(), u32(n).hash(), u64(n).hash()]
   expect hashes.all(hash => hash == n.hash())
