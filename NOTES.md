@@ -30,6 +30,7 @@ None.
 14. The period from a new profiler's profile to a later one gives the same answers as that later one.
 15. Repeats that are spread thinly over very many keys keep their share of the uses, to within chance,
     whatever loop runs beside them. That holds for a period too.
+16. No simple key is sure to be followed with the default seed.
 
 ## Other rules
 - More room is "helping much" while doubling it would serve at least 5% more of the repeats. A caller can

@@ -35,13 +35,15 @@ pub Text is Hashed {
   fn hash(self) -> u64 { xxh.xxh64(self) }
 }
 
+// The first bits of pi's fraction, which have nothing to do with SplitMix. If a list began from its
+// increment or from 0, a simple one could hash to the default seed's salt, and always be followed.
+const empty_list_hash: u64 = 0x243f_6a88_85a3_08d3
+
 pub List<T: Hashed> is Hashed {
   fn hash(self) -> u64 {
-    var combined: u64 = 0
-    for item in self {
-      combined = splitmix.mix(combined +% splitmix.increment) ^ item.hash()
-    }
-
+    // An item may be a list too. The 3 keeps its steps from standing in for this list's.
+    var combined = empty_list_hash
+    for item in self { combined = splitmix.mix(combined) +% 3 *% item.hash() }
     combined
   }
 }
