@@ -1,7 +1,10 @@
 # Notes
 
 ## Open questions
-None.
+- When chance can't cover all the uses that a sample doesn't account for, how much should it still get? I
+  give it three standard errors of the least certain repeats, and leave the first uses alone. Giving it its
+  full four of everything would be simpler, and would shrink invented repeats. But it takes the last row of
+  README.md's table from a median error of 8 points to about 23, where only one more was allowed.
 
 ## Rules that must always hold
 1. Until sampling begins, every distance is the one that a full scan of my keys would give.
@@ -38,8 +41,10 @@ None.
 - The memory limit is a number of keys, and holds between calls. The keys themselves are kept, so that two
   with the same hash can't spoil an exact distance, and so a long key takes more room than a short one.
 - A sample needn't stand up to keys that were chosen to mislead it.
-- Two sampling errors are accepted at distances of the near size or more, so long as README.md gives them:
-  a few busy keys can be missed, and a change in the pattern of use can move a share.
+- These sampling errors are accepted at distances of the near size or more, so long as README.md gives them:
+  a few busy keys can be missed or land at other keys' distances, repeats can be invented, a followed key
+  can be overcounted, a size can fall just short of a loop, and a change in the pattern of use can move a
+  share.
 - On average, the time for a use doesn't grow in proportion to the near size. An occasional use tidies up,
   and visits every key that's held.
 - The rate is always one key in a whole number. It goes from 1 to 9 by ones, and then rises by an
@@ -51,6 +56,8 @@ None.
 - A profile's bins round a distance of `max_keys` or more up, by under 0.4%.
 - A sampled profile adds an estimate of the skipped uses, corrected to agree with their true number. So
   a later profile may have fewer repeats in a bin than an earlier one.
+- A correction treats repeats alike if their distances are within about an eighth of each other, so thin
+  repeats that close to a loop's distance share in its error.
 - A period's skipped uses are estimated from the sample of that period, and corrected to agree with their
   own number. So its estimates needn't be the later profile's less the earlier's, and those of two periods
   needn't add up to those of both together.

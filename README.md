@@ -125,20 +125,25 @@ gap from the exact share of repeats, in points, at distances from 10,000 up.
 | Keys | Median error | Worst | Median, with a near size of 16,384 | Worst |
 |-|-:|-:|-:|-:|
 | A million, all as likely | 0.5 | 1.5 | 0.5 | 1.6 |
-| A million, a few of them very busy (Zipf) | 0.8 | 2.0 | 0.2 | 0.6 |
-| Nine uses in ten are first uses, and the rest are Zipf | 7.9 | 25.9 | 2.6 | 8.1 |
+| A million, a few of them very busy (Zipf) | 1.0 | 2.0 | 0.3 | 0.5 |
+| Nine uses in ten are first uses, and the rest are Zipf | 8.0 | 23.2 | 2.6 | 4.1 |
 
 These errors only reach the counts at distances of the near size or more.
 
 - A size is uncertain by about `sqrt(one_in / size)` of itself. So shares and knees at sizes under
   `100 * one_in` are rough, and sizes under `one_in` can't be told apart.
+- **The size for a loop falls just short for about half the seeds, and then serves none of it.** Sizes and
+  knees are best estimates, so add a margin of `4 * sqrt(one_in * size)` before you act on one. For a loop
+  over a million keys, that's about 32,000. An exact profile needs none.
+- **Any key that happens to be followed can be overcounted,** since each of its uses stands for `one_in`.
+  The correction below can't always take that back, so a few hundred repeats can show as many thousands.
 - If repeats are both rare and mostly of a few keys, as in the last row, raise `max_keys`. With the
   default limit, a few keys that have under about 2.5% of the uses can be missed altogether, and their
   repeats taken for first uses. Most seeds miss them alike, so seeds that agree may still be wrong.
 - If the pattern of use changes after sampling begins, an error in a later pattern can be put down to an
-  earlier one. That has moved a share by 9 points, so profile each pattern as a period if you can.
+  earlier one, so profile each pattern as a period if you can.
 - A period's estimates rest on about one in `one_in` of its own uses, so a short period's are rough, and
-  busy keys are more easily missed. If it has under `9 * (one_in - 1)` uses that aren't near repeats, and
+  busy keys are more easily missed. If it has under `16 * (one_in - 1)` uses that aren't near repeats, and
   none of those was followed, they're all taken for first uses.
 - An estimate that comes out under the near size is raised to it. So a knee at `near_size + 1` may
   really lie further out, or not be there at all. A larger near size will tell.
@@ -147,10 +152,46 @@ These errors only reach the counts at distances of the near size or more.
   many Texts or Lists that share a hash under every seed, and their first uses then pass for repeats. If
   people who choose the keys might do that, record a keyed hash of each, such as `siphash.siphash` gives.
 
+### Uses that the sample doesn't account for
+What a sample stands for seldom adds up to the true number of uses. One rule settles that: **uses that the
+sample doesn't account for are put down to chance as far as chance allows, and the rest to busy keys that
+weren't followed.**
+
+Chance allows about four standard errors, which are measured from the sample. Its part goes to the
+distances that rest on the fewest followed keys. So a loop's error stays with the loop, and repeats that
+are spread over very many keys keep their share. If chance can't cover it all, it's only allowed three
+standard errors of the least certain repeats, and no first uses. The busy keys' part is counted as repeats
+at distance `one_in - 1`. A sample that stands for too many uses is always put down to chance.
+
+The sample can't tell which of the two really happened, so the rule has two limits.
+
+- **A busy key's repeats can land at other keys' distances,** or be taken for first uses. So the share of
+  uses that a size serves can be out by up to `8 * sqrt(one_in / size)`, and is usually out by under half
+  that. Put `uses()` for `size` if it's smaller. Beside a loop over 20,000 keys, with `one_in` at 65, a key
+  that has a tenth of the uses and returns at distance 9 can seem to return after 25,000 others. The limit
+  at size 20,000 is then 46 points, and the error is 10. It can go the other way too, when a loop that
+  has few followed keys is partly taken for busy keys.
+- **Repeats can be invented,** with a knee, where no key ever returned. That takes a sample that falls
+  short by more than chance allows, as about one in 30,000 does. They're then about
+  `4 * sqrt(one_in / uses())` of the uses, and at most twice that. With `one_in` at 511, that's 29% of a
+  period of 100,000 uses. In a period of under `64 * one_in`, it can be all of them.
+
+These are limits of chance and not proofs, and they hold whatever the key limit. A larger `max_keys` only
+shrinks them by lowering `one_in`, so with enough keys, or a small enough size or period, either error can
+be large under any limit.
+
+**A near size helps with both.** A busy key that returns within it is counted exactly, and leaves nothing
+to account for. With a near size of 100, size 10 serves exactly that key's tenth. Repeats can still be
+invented, but never under the near size, so the share of uses that a size up to it serves is always right.
+
 ## Cost
 With Int keys and the default limit, a whole test program stayed at 1.4 MB through two billion
 different keys. A long key takes its own size as well. A use took under 10 ns when few keys were
 followed, and about 60 ns when all were, or 360 ns when all of a million were.
+
+Once sampling begins, a profiler also tallies its sample by groups of keys, to measure its error. That takes
+at most 7,100 bytes for each of the first 64 of `max_keys`, and nothing for the rest. With distances of up
+to a million, it's about 0.15 MB.
 
 A near size holds up to that many more keys, and 16,384 Int keys added 0.8 MB. It also has to look up
 every use, including those that the sample skips. These times are from bench/main.stet, on a machine
@@ -164,7 +205,8 @@ where runs differed by up to half. They're averages, since an occasional use vis
 
 A profile keeps a copy of its profiler's histograms, so that a period can start or end at it. With the
 default limit, a profile of random keys took about 0.7 MB, of which the copy was 0.25 to 0.65 MB. The
-copy can take up to 32 bytes for each of `max_keys`, and 410,000 more. A period's profile has no copy.
+copy can take up to 32 bytes for each of `max_keys`, and 410,000 more. The groups are copied too, and
+add their size to all of those. A period's profile has no copy.
 
 ## What's proved
 These hold for any call that returns. Those about keys are proved for Int, u8, Text and `List<Text>`
@@ -189,6 +231,7 @@ proved.stet, and src/history.stet says what a full scan is.
 - The histograms and the tables that order the keys hold at most 37 bytes for each of `max_keys`, 13 for
   each of `near_size`, and 410,000 more. That leaves out the maps of the keys, spare room in lists, and
   what a call or a profile takes.
+- The groups hold at most 7,100 bytes more for each of the first 64 of `max_keys`.
 - The histogram rounds a long distance up by under 0.4%, and never down.
 
 **Profiles**
@@ -233,6 +276,9 @@ then mustn't be able to panic.
 ## What's only tested
 - How a sampled profile or period divides the skipped uses between first uses and bins, and how close
   that comes to the exact one. Nothing is proved about how evenly the hashes spread the keys.
+- That thin repeats keep their share beside a loop, in test/loops.stet and slow/loops.stet. The limits on
+  misplaced and invented repeats, and the margin for a size, are in test/limits.stet.
+- That the default seed favors no simple key. Each seed does have one value of `hash` that it never drops.
 - That a sampled profile keeps the repeats at `max_keys` or more, and that near repeats and those from
   before sampling began have no part in its estimate.
 - The time that a use takes. test/near.stet allows ten seconds for sixteen million, with a near size of
