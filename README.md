@@ -169,7 +169,7 @@ The sample can't tell which of the two really happened, so the rule has two limi
   uses that a size serves can be out by up to `8 * sqrt(one_in / size)`, and is usually out by under half
   that. Put `uses()` for `size` if it's smaller. Beside a loop over 20,000 keys, with `one_in` at 65, a key
   that has a tenth of the uses and returns at distance 9 can seem to return after 25,000 others. The limit
-  at size 20,000 is then 46 points, and the error is 10. It can go the other way too, when a loop that
+  at size 20,000 is then 46 points, so all of it can move. It can go the other way too, when a loop that
   has few followed keys is partly taken for busy keys.
 - **Repeats can be invented,** with a knee, where no key ever returned. That takes a sample that falls
   short by more than chance allows, as about one in 30,000 does. They're then about
