@@ -46,6 +46,15 @@ fn check_later_second_uses(seed: u64) {
   insist_on_percent(period, 15_000, 5.56, seed)
 }
 
+// Like the estimates in tests/pinned.tests, these shouldn't move unless that's meant.
+fn check_pinned_estimates() {
+  [whole, period] = million_rounds(9, Pattern { lags: [0, 400], per_round: 16, length: 20_000 })
+  insist(whole.first_uses == 1_032_834, "the first uses haven't moved")
+  insist(whole.knees() == [8272, 24_304], "the knees haven't moved")
+  insist(period.first_uses == 510_698, "the period's first uses haven't moved")
+  insist(period.knees() == [8550, 24_400], "the period's knees haven't moved")
+}
+
 fn check_second_uses_at_once(seed: u64) {
   [whole, _] = million_rounds(seed, Pattern { lags: [0, 0], per_round: 13, length: 12_000 })
   insist_on_percent(whole, 9000, 6.67, seed)
@@ -107,6 +116,8 @@ fn check_drawn_pattern(edit rng: random.Rng, seed: u64) -> Bool {
 }
 
 fn main() {
+  check_pinned_estimates()
+
   var rng = random.new(1), checked = 0
   while checked < drawn_count {
     if check_drawn_pattern(edit rng, u64(checked)) { checked += 1 }

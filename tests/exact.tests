@@ -58,6 +58,16 @@ test "the share of all uses counts first uses as not served" {
   expect [0.0, 0.5, 0.6].map(share => profile.size_for_share_of_uses(share)) == [0, 3, none]
 }
 
+test "a knee's gain can be just what was asked for" {
+  var tools = Profiler<Text>.new()
+  for tool in "saw drill saw file file drill saw".words() { tools.record(tool) }
+  expect tools.profile().knees(0.75) == [3] and tools.profile().knees(0.76).is_empty()
+
+  var numbers = Profiler<Int>.new()
+  for at in 0..20 { numbers.record(at % 5) }
+  expect numbers.profile().knees(1.0) == [5]
+}
+
 test "no uses give an empty profile" {
   profile = Profiler<Int>.new().profile()
   expect profile.first_uses == 0 and profile.bins.is_empty() and profile.share_within(9) is none

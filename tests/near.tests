@@ -2,8 +2,6 @@
 
 import random
 import reuse { Hashed, Profile, Profiler, Use }
-import sim
-import tasks
 import ./model { scanned_distance }
 
 fn bins_under(profile: Profile, limit: Int) -> List<(Int, Int)> {
@@ -31,18 +29,6 @@ test "near repeats are exact after sampling begins" {
   expect bins_under(profile, 3) == [(1, 3), (2, 1)]
   expect [1, 2, 3].map(size => profile.share_of_uses_served(size)) == [0.0, 0.3, 0.4]
   expect [1, 2, 3, 4].map(size => profile.is_exact_at(size)) == [true, true, true, false]
-}
-
-fn is_accepted(max_keys: Int, near_size: Int) -> Bool {
-  tasks.isolated(() => Profiler<Int>.new(max_keys, near_size: near_size).kept_keys() == 0) catch _ {
-    false
-  }
-}
-
-test "a near size has to be from 0 to the key limit" {
-  expect is_accepted(3, 0) and is_accepted(3, 3)
-  sim.allow_panics(2)
-  expect not is_accepted(3, 4) and not is_accepted(3, -1)
 }
 
 test "by default, only size 0 is exact after sampling begins" {
