@@ -1,3 +1,5 @@
+import ../test/support { as_pairs }
+
 type Distance = Int where 0 <= it < 1 << 55
 
 test "short distances are kept exactly, and listed in order" {
@@ -6,7 +8,7 @@ test "short distances are kept exactly, and listed in order" {
     histogram.add(distance, weight)
   }
 
-  expect histogram.bins().map(bin => (bin.distance, bin.repeats)) == [(0, 2), (4998, 1), (4999, 4)]
+  expect as_pairs(histogram.bins()) == [(0, 2), (4998, 1), (4999, 4)]
 }
 
 fn expect_close_rounding(histogram: Histogram, distance: Size) {
@@ -42,7 +44,7 @@ test "each band is scaled by itself" {
   totals[band_for(32)] = 30
   totals[band_for(36)] = 2
   histogram.scale_bands(totals)
-  expect histogram.bins().map(bin => (bin.distance, bin.repeats)) == [(32, 15), (35, 15), (36, 2)]
+  expect as_pairs(histogram.bins()) == [(32, 15), (35, 15), (36, 2)]
 }
 
 test "scaling gives the new total, and each weight its part" (weights: List<u8>, total: u16) {

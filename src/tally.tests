@@ -1,3 +1,5 @@
+import ../test/support { as_pairs }
+
 test "a sample that's scaled past the range of an Int still gives a profile" {
   one_in = 1 << 56
   var tally = Tally.new(10)
@@ -19,11 +21,9 @@ fn tally_with_uses(uses: Int, near_size: Size = 0) -> Tally {
   tally
 }
 
-fn bins_of(profile: Profile) -> List<(Int, Int)> {
-  profile.bins.map(bin => (bin.distance, bin.repeats))
+fn bins_with_uses(uses: Int) -> List<(Int, Int)> {
+  as_pairs(tally_with_uses(uses).profile(10).bins)
 }
-
-fn bins_with_uses(uses: Int) -> List<(Int, Int)> { bins_of(tally_with_uses(uses).profile(10)) }
 
 // The four keys have a standard error of 459, and chance explains up to 2168 missing uses. Past
 // that, it explains 1377. The other keys only lose uses once the four have none left to lose.
@@ -43,7 +43,7 @@ test "repeats that are sooner than the sample can tell rest on one followed key"
   for _ in 0..8500 { tally.add_skipped() }
   for hash in 0..400 { tally.add_first_use(hash, 10) }
   for _ in 0..100 { _ = tally.add_repeat(0, 0, 2) }
-  expect bins_of(tally.profile(10)) == [(1, 513), (9, 4487)]
+  expect as_pairs(tally.profile(10).bins) == [(1, 513), (9, 4487)]
 }
 
 // One key's groups would give its 1000 uses a standard error of 1046. The thousand keys that come
@@ -53,7 +53,7 @@ test "one followed key that returns late doesn't excuse the loss of a busy one" 
   for _ in 0..3456 + 900 + 2000 { tally.add_skipped() }
   for hash in 0..384 { tally.add_first_use(hash, 10) }
   for _ in 0..100 { _ = tally.add_repeat(0, 99, 10) }
-  expect bins_of(tally.profile(10)) == [(9, 1719), (999, 1281)]
+  expect as_pairs(tally.profile(10).bins) == [(9, 1719), (999, 1281)]
 }
 
 type Rate = Int where 2 <= it <= 10
@@ -97,7 +97,7 @@ test "repeats from before sampling add themselves to a profile, and change nothi
 fn bins_past_near_size(uses: Int, near_repeats: Int) -> List<(Int, Int)> {
   var tally = tally_with_uses(uses, 60)
   for _ in 0..near_repeats { tally.add_near_repeat(59) }
-  bins_of(tally.profile(10))
+  as_pairs(tally.profile(10).bins)
 }
 
 // No correction reaches under the near size, and the near repeats have no part in it.
@@ -121,7 +121,7 @@ fn period_of(first_uses: Int, repeats: Int, skipped: Int) -> (Int, List<(Int, In
   for hash in 0..repeats { _ = tally.add_repeat(hash, 4, 10) }
 
   period = tally.profile_since(earlier, 10)
-  (period.first_uses, bins_of(period))
+  (period.first_uses, as_pairs(period.bins))
 }
 
 // A followed use in each of half the groups leaves room for 240 more by chance, and an empty sample

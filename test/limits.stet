@@ -2,10 +2,7 @@
 
 import random
 import reuse { Profile, Profiler }
-
-fn insist(holds: Bool, what: Str) {
-  if not holds { panic("expected that {what}") }
-}
+import ./support { insist }
 
 fn served(profile: Profile, size: Size) -> F64 {
   profile.share_of_uses_served(size) else panic("there are uses")

@@ -2,12 +2,9 @@
 
 import random
 import reuse { Profile, Profiler }
+import ./support { insist }
 
 const drawn_count = 1000
-
-fn insist(holds: Bool, what: Str) {
-  if not holds { panic("expected that {what}") }
-}
 
 // Each round uses the keys that were new these many rounds ago, and then the next few of a loop.
 data Pattern { lags: List<Int>, per_round: Int, length: Int }

@@ -1,16 +1,9 @@
 // Runs a profiler that has a near size through millions of uses, with each of ten seeds.
 
-import reuse { Bin, Profile, Profiler }
+import reuse { Profile, Profiler }
+import ./support { as_pairs, insist }
 
 const near_size = 1000
-
-fn insist(holds: Bool, what: Str) {
-  if not holds { panic("expected that {what}") }
-}
-
-fn near_bins(profile: Profile) -> List<Bin> {
-  profile.bins.filter(bin => bin.distance < profile.near_size)
-}
 
 // Records this many different keys, and then goes round some others.
 fn scan_and_loop(take profiler: Profiler<Int>, scanned: Int, length: Int, passes: Int) -> Profile {
@@ -29,7 +22,7 @@ fn scan_and_loop(take profiler: Profiler<Int>, scanned: Int, length: Int, passes
 
 fn check_few_busy_keys(seed: u64) {
   profile = scan_and_loop(Profiler.new(seed: seed, near_size: near_size), 5_000_000, 100, 1000)
-  insist(near_bins(profile) == [Bin { distance: 99, repeats: 99_900 }], "the busy keys are found")
+  insist(as_pairs(profile.bins, under: near_size) == [(99, 99_900)], "the busy keys are found")
   insist(profile.share_of_uses_served(99) == 0.0, "99 serves nothing")
   insist(profile.share_of_uses_served(100) == 99_900.0 / 5_100_000.0, "100 serves the loop")
   insist(profile.knees().has(100), "100 is a knee")
@@ -38,8 +31,9 @@ fn check_few_busy_keys(seed: u64) {
 fn check_edge_of_near_size(seed: u64) {
   fresh = Profiler<Int>.new(seed: seed, near_size: near_size)
   inside = scan_and_loop(fresh, 1_000_000, 1000, 100)
-  insist(near_bins(inside) == [Bin { distance: 999, repeats: 99_000 }], "999 is near")
-  insist(near_bins(scan_and_loop(fresh, 1_000_000, 1001, 100)).is_empty(), "1000 isn't near")
+  insist(as_pairs(inside.bins, under: near_size) == [(999, 99_000)], "999 is near")
+  outside = scan_and_loop(fresh, 1_000_000, 1001, 100)
+  insist(as_pairs(outside.bins, under: near_size).is_empty(), "1000 isn't near")
 }
 
 fn check_two_loops_and_a_scan(seed: u64) {
@@ -51,7 +45,7 @@ fn check_two_loops_and_a_scan(seed: u64) {
   profile = profiler.profile()
   knees = profile.knees()
   share = profile.share_of_uses_served(100_000) else panic("there are uses")
-  insist(near_bins(profile) == [Bin { distance: 149, repeats: 499_950 }], "the small loop is exact")
+  insist(as_pairs(profile.bins, under: near_size) == [(149, 499_950)], "the small loop is exact")
   insist(profile.size_for_share_of_uses(0.3) == 150, "150 serves 0.3 of the uses")
   insist(knees.size >= 2 and knees[0] == 150, "the first knee is the small loop's")
   insist(54_000 <= knees[1] <= 66_000, "the next knee is the large loop's")
@@ -67,7 +61,7 @@ fn check_period_after_a_scan(seed: u64) {
 
   period = profiler.profile().since(earlier)
   insist(period.uses() == 100_000, "the period has just the loop's uses")
-  insist(near_bins(period) == [Bin { distance: 99, repeats: 99_900 }], "its repeats are exact")
+  insist(as_pairs(period.bins, under: near_size) == [(99, 99_900)], "its repeats are exact")
   insist(period.share_of_uses_served(100) == 0.999, "100 serves all but its first uses")
   insist(period.is_exact_at(1000) and not period.is_exact_at(1001), "it's exact up to 1000")
 }
@@ -75,7 +69,7 @@ fn check_period_after_a_scan(seed: u64) {
 fn check_largest_near_size() {
   start = Clock.monotonic()
   profile = scan_and_loop(Profiler.new(near_size: 16_384), 100_000, 16_000, 1000)
-  insist(near_bins(profile) == [Bin { distance: 15_999, repeats: 15_984_000 }], "the loop is exact")
+  insist(as_pairs(profile.bins, under: 16_384) == [(15_999, 15_984_000)], "the loop is exact")
   insist(Clock.monotonic() - start < 10s, "it takes under ten seconds")
 }
 

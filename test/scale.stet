@@ -1,10 +1,7 @@
 // Runs the profiler at a size that the ordinary tests can't afford.
 
 import reuse { Profiler }
-
-fn insist(holds: Bool, what: Str) {
-  if not holds { panic("expected that {what}") }
-}
+import ./support { insist }
 
 // Going up and then back down gives every distance once, so each one is known without a scan.
 fn check_exact(key_count: reuse.MaxKeys) {

@@ -16,14 +16,14 @@ fn share(profile: Profile, distance: Int) -> F64 {
 }
 
 // With 1000 keys, the standard error of a scaled count or distance is about 3%.
-fn is_near(estimate: Int, truth: Int) -> Bool { (estimate - truth).abs() <= truth / 10 }
+fn is_within_a_tenth(estimate: Int, truth: Int) -> Bool { (estimate - truth).abs() <= truth / 10 }
 
 fn expect_close_to_exact(keys: [Int]) {
   exact = profile_of(keys, keys.size, 0)
   for seed in 0..4 {
     sampled = profile_of(keys, sample_size, u64(seed))
     expect exact.is_exact() and sampled.one_in >= 8
-    expect sampled.uses() == keys.size and is_near(sampled.first_uses, exact.first_uses)
+    expect sampled.uses() == keys.size and is_within_a_tenth(sampled.first_uses, exact.first_uses)
     for distance in [500, 1000, 2000, 4000, 8000, 16_000] {
       expect (share(sampled, distance) - share(exact, distance)).abs() <= 0.06
     }
@@ -43,13 +43,13 @@ test "a few keys that have most of the uses" {
 test "a loop over too many keys returns at its length" {
   profile = profile_of(List.filled_by(100_000, at => at % 20_000), sample_size, each(0, 1, 2))
   expect share(profile, 18_000) == 0.0 and share(profile, 22_000) == 1.0
-  expect is_near(profile.first_uses, 20_000)
+  expect is_within_a_tenth(profile.first_uses, 20_000)
 }
 
 test "one busy key is noticed whether or not it's followed" {
   keys = List.filled_by(60_000, at => if at % 2 == 0 { -1 } else { at })
   profile = profile_of(keys, sample_size, u64(each(0..6)))
-  expect is_near(profile.repeats(), 30_000) and share(profile, 200) >= 0.99
+  expect is_within_a_tenth(profile.repeats(), 30_000) and share(profile, 200) >= 0.99
 }
 
 test "keys that never return show no repeats" {
@@ -72,7 +72,7 @@ test "a loop inside a larger one has a knee for each" {
 
   // About 170 followed keys fit in the first knee, so its standard error is 8%.
   knees = profile_of(keys, sample_size, u64(each(0..4))).knees()
-  expect knees.size == 2 and 2250 <= knees[0] <= 3750 and is_near(knees[1], 16_500)
+  expect knees.size == 2 and 2250 <= knees[0] <= 3750 and is_within_a_tenth(knees[1], 16_500)
 }
 
 test "a sample that's short of busy keys doesn't invent a tiny knee" {
@@ -104,7 +104,8 @@ test "an error in a later loop doesn't change the repeats that were counted exac
 test "a later busy key's repeats aren't added to those that were counted exactly" {
   keys = loop_and_then_scan() + List.filled(20_000, -1)
   profile = profile_of(keys, sample_size, u64(each(0..6)))
-  expect repeats_at(profile, 499) == 49_500 and is_near(profile.repeats_within(100), 20_000)
+  expect repeats_at(profile, 499) == 49_500
+    and is_within_a_tenth(profile.repeats_within(100), 20_000)
 }
 
 // The profile of the keys in `during`, which are used after those in `before`.

@@ -1,12 +1,9 @@
 // Distances under the near size have to match a full scan, whatever the sample does.
 
-import random
-import reuse { Hashed, Profile, Profiler, Use }
+import reuse { Profiler, Use }
+import ../test/support { as_pairs }
+import ./keys { Rigged, SmallLimit, draw_keys }
 import ./model { scanned_distance }
-
-fn bins_under(profile: Profile, limit: Int) -> List<(Int, Int)> {
-  profile.bins.filter(bin => bin.distance < limit).map(bin => (bin.distance, bin.repeats))
-}
 
 test "near repeats are exact after sampling begins" {
   seed = u64(each(0..10))
@@ -26,7 +23,7 @@ test "near repeats are exact after sampling begins" {
   }
 
   profile = profiler.profile()
-  expect bins_under(profile, 3) == [(1, 3), (2, 1)]
+  expect as_pairs(profile.bins, under: 3) == [(1, 3), (2, 1)]
   expect [1, 2, 3].map(size => profile.share_of_uses_served(size)) == [0.0, 0.3, 0.4]
   expect [1, 2, 3, 4].map(size => profile.is_exact_at(size)) == [true, true, true, false]
 }
@@ -35,12 +32,6 @@ test "by default, only size 0 is exact after sampling begins" {
   var profiler = Profiler<Int>.new(2)
   for key in 0..3 { profiler.record(key) }
   expect profiler.profile().is_exact_at(0) and not profiler.profile().is_exact_at(1)
-}
-
-data Rigged { id: Int, hash_value: u64 }
-
-Rigged is Hashed {
-  fn hash(self) -> u64 { @hash_value }
 }
 
 test "near repeats are exact when every key has the same hash" {
@@ -53,25 +44,21 @@ test "near repeats are exact when every key has the same hash" {
     expect profiler.record(Rigged { id, hash_value: 7 }) == :repeat(2)
   }
 
-  expect bins_under(profiler.profile(), 4) == [(2, 6)]
+  expect as_pairs(profiler.profile().bins, under: 4) == [(2, 6)]
 }
-
-type SmallLimit = Int where 1 <= it <= 12
 
 test "a near size changes only what a full scan says it should" (
   max_keys: SmallLimit,
   part: u8,
   seed: u32,
-  hash_count: u8,
+  highest_hash: u8,
 ) {
   near_size = Int(part) % (max_keys + 1)
   var profiler = Profiler<Rigged>.new(max_keys, seed, near_size)
   var plain = Profiler<Rigged>.new(max_keys, seed)
-  var rng = random.new(seed), ids = List<Int>(), scanned = List<Int>(), returned = List<Int>()
-  for at in 0..150 {
-    id = rng.below(1 + rng.below(2 + at / 2))
-    key = Rigged { id, hash_value: u64(id % (1 + Int(hash_count))) }
-    ids.push(id)
+  var ids = List<Int>(), scanned = List<Int>(), returned = List<Int>()
+  for at, key in draw_keys(150, seed, highest_hash) {
+    ids.push(key.id)
 
     var expected = plain.record(key)
     if expected is :repeat(estimate) { expected = :repeat(max(estimate, near_size)) }

@@ -1,14 +1,11 @@
 // The profile of the period between two others has to cover just the uses in between.
 
-import random
-import reuse { Hashed, Profile, Profiler, Use }
+import reuse { Profile, Profiler, Use }
 import sim
 import tasks
+import ../test/support { as_pairs }
+import ./keys { Rigged, SmallLimit, draw_keys }
 import ./model { scanned_distance }
-
-fn bins_of(profile: Profile) -> List<(Int, Int)> {
-  profile.bins.map(bin => (bin.distance, bin.repeats))
-}
 
 fn profile_after(edit profiler: Profiler<Text>, tools: Str) -> Profile {
   for tool in tools.words() { profiler.record(tool) }
@@ -29,7 +26,9 @@ test "a period has its own uses, at the distances that they had" {
   _ = profile_after(edit profiler, "saw plane file")
 
   for period in [taken_at_once, later.since(earlier)] {
-    expect period.uses() == 4 and period.first_uses == 1 and bins_of(period) == [(0, 1), (2, 2)]
+    expect period.uses() == 4
+      and period.first_uses == 1
+      and as_pairs(period.bins) == [(0, 1), (2, 2)]
     expect period.share_served(1) == 1.0 / 3.0 and period.share_of_uses_served(1) == 0.25
     expect period.share_served(3) == 1.0 and period.share_of_uses_served(3) == 0.75
     expect period.knees() == [1, 3]
@@ -44,7 +43,9 @@ test "a period can leave out the warm-up" {
   expect later.share_of_uses_served(1000) == 0.8
 
   period = later.since(warm)
-  expect period.uses() == 4000 and bins_of(period) == [(999, 4000)] and period.knees() == [1000]
+  expect period.uses() == 4000
+    and as_pairs(period.bins) == [(999, 4000)]
+    and period.knees() == [1000]
   expect period.share_of_uses_served(999) == 0.0 and period.share_of_uses_served(1000) == 1.0
 }
 
@@ -57,10 +58,11 @@ test "each day has a profile of its own" {
   tuesday = after_tuesday.since(after_monday)
   wednesday = after_wednesday.since(after_tuesday)
   both = after_wednesday.since(after_monday)
-  expect bins_of(tuesday) == [(19, 180), (99, 20)] and tuesday.size_for_share_of_uses(0.9) == 20
-  expect bins_of(wednesday) == [(19, 20), (99, 980)]
+  expect as_pairs(tuesday.bins) == [(19, 180), (99, 20)]
+    and tuesday.size_for_share_of_uses(0.9) == 20
+  expect as_pairs(wednesday.bins) == [(19, 20), (99, 980)]
   expect wednesday.size_for_share_of_uses(0.9) == 100
-  expect bins_of(both) == [(19, 200), (99, 1000)]
+  expect as_pairs(both.bins) == [(19, 200), (99, 1000)]
   expect [tuesday, wednesday, both].all(period => period.first_uses == 0)
 }
 
@@ -123,27 +125,18 @@ test "a profile of another profiler is refused if a count would be negative" {
   expect not is_accepted(earlier, later)
 }
 
-data Rigged { id: Int, hash_value: u64 }
-
-Rigged is Hashed {
-  fn hash(self) -> u64 { @hash_value }
-}
-
-type SmallLimit = Int where 1 <= it <= 12
-
 test "every period matches a full scan where it's exact, and keeps all that was seen" (
   max_keys: SmallLimit,
   part: u8,
   seed: u32,
-  hash_count: u8,
+  highest_hash: u8,
 ) {
   near_size = Int(part) % (max_keys + 1)
-  var profiler = Profiler<Rigged>.new(max_keys, seed, near_size), rng = random.new(seed)
+  var profiler = Profiler<Rigged>.new(max_keys, seed, near_size)
   var ids = List<Int>(), outcomes = List<Use>(), profiles: List<Profile> = [profiler.profile()]
-  for at in 0..60 {
-    id = rng.below(1 + rng.below(2 + at / 2))
-    ids.push(id)
-    outcomes.push(profiler.record(Rigged { id, hash_value: u64(id % (1 + Int(hash_count))) }))
+  for key in draw_keys(60, seed, highest_hash) {
+    ids.push(key.id)
+    outcomes.push(profiler.record(key))
     profiles.push(profiler.profile())
   }
 

@@ -1,11 +1,10 @@
 // Once memory fills, the profiler has to keep to its limit and follow keys by their hashes alone.
 
 import random
-import reuse { Hashed, Profiler, Use }
+import reuse { Profiler, Use }
 import splitmix
+import ./keys { Rigged, SmallLimit }
 import ./model { first_rate_that_fits, scanned_distance }
-
-type SmallLimit = Int where 1 <= it <= 12
 
 test "sampling begins with the first key that doesn't fit" {
   var profiler = Profiler<Int>.new(100)
@@ -90,12 +89,6 @@ test "another seed follows other keys" {
 
   for key in 0..1000 { in_both += Int(one.follows(key) and other.follows(key)) }
   expect one.kept_keys() > 35 and other.kept_keys() > 35 and in_both < 10
-}
-
-data Rigged { id: Int, hash_value: u64 }
-
-Rigged is Hashed {
-  fn hash(self) -> u64 { @hash_value }
 }
 
 test "keys that share a hash are dropped together" {
