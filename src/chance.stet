@@ -14,16 +14,31 @@ pub fn shortfall(errors: F64, variance: F64, per_use: F64) -> F64 {
   half + (half * half + errors * errors * variance).sqrt()
 }
 
+// A tilt this steep leaves just the least of the totals, or the greatest, since they're whole
+// numbers.
+const steepest_tilt = 64.0
+
+// Each halving finds another bit of the tilt. Totals near 2^56 call for a tilt near 2^-56, and this
+// many are enough to get down to that and then fill an F64. They only run out if the target can't
+// be met.
+const max_halvings = 128
+
+// The weights are rounded to whole uses afterward, so there's no call to come closer than this.
+const close_enough = 0.01
+
 // Returns how much each group should count for, so that the totals add up to `target`, or as nearly
 // as they can. The factors' mean is 1, so whatever all the groups have alike keeps its weight.
+//
+// The factors are in proportion to `exp(tilt * total)`. A tilt of 0 counts the groups alike, a
+// positive one favors those with larger totals, and a negative one those with smaller. So the sum
+// rises with the tilt, which can be found by halving its range.
 pub fn factors_for(totals: [F64], target: F64) -> List<F64> {
-  // The totals are whole numbers, so these tilts leave just the least of them, or the greatest.
-  var low = -64.0, high = 64.0, factors = List<F64>()
-  for _ in 0..128 {
+  var low = -steepest_tilt, high = steepest_tilt, factors = List<F64>()
+  for _ in 0..max_halvings {
     tilt = (low + high) / 2.0
     factors = tilted(totals, tilt)
     excess = weighted_sum(totals, factors) - target
-    if excess.abs() < 0.01 { break }
+    if excess.abs() < close_enough { break }
     if excess < 0.0 { low = tilt } else { high = tilt }
   }
 

@@ -2,96 +2,118 @@
 // put down to chance as far as chance allows, and the rest to busy keys that weren't followed.
 
 import ./chance
-import ./groups { Band, Groups }
-import ./histogram { Weight }
+import ./groups { Groups, Row }
 import ./sampling { OneIn }
 
 // How far the sample may fall short by chance alone, in standard errors.
 const tolerated_errors = 4.0
 
-// How far its least certain repeats may, once some busy keys are known to be missing too.
+// The next two aren't derived. They were tuned on bench/main.stet, where the workload that's mostly
+// new keys is sensitive to both, so run that with a hundred seeds if you change either.
+
+// How far the head may fall short, in standard errors, once busy keys are known to be missing too.
 const head_errors = 3.0
 
 // Chance alone has to cover a loop that has just one in this many of the keys within its distance.
 const sparsest_loop = 3.0
 
-// The skipped uses that belong to each band, and those of the busy keys.
+// How many of the skipped uses are repeats in each band, and how many are repeats of busy keys that
+// weren't followed. The rest are first uses.
 pub data Correction { bands: List<Size>, busy: Size }
+
+// A head is the short end of the histogram: the repeats in its first `band_count` bands. Keys that
+// return soon are few and busy, so the weight of a head depends on which of them were followed.
+data Head { band_count: Size, variance: F64 }
 
 pub fn correct(sample: Groups, skipped: Size, one_in: OneIn) -> Correction {
   require one_in > 1
 
-  bands = sample.bands()
-  accounted = weight_of(bands)
-  missing = skipped - accounted
-  head = least_certain_head(bands, one_in)
-
-  // A followed key or two can have most of the variance, and they shouldn't excuse the loss of far
-  // busier ones. So it only counts as far as the head bears it out.
-  variance = min(
-    variance_of(totals_of(bands), one_in),
-    variance_of(totals_of(bands[..1]), one_in) + sparsest_loop * head.variance,
-  )
-  per_use = max(variance / F64(max(accounted, 1)), F64(one_in - 1))
+  missing = skipped - sample.total()
+  head = least_certain_head(sample, one_in)
 
   // Only chance can give a sample too many uses, so there's no limit on that side.
-  if F64(missing) <= chance.shortfall(tolerated_errors, variance, per_use) {
-    return Correction { bands: reweighed(bands, skipped), busy: 0 }
+  if F64(missing) <= tolerated_shortfall(sample, head, one_in) {
+    by_chance_alone(sample, skipped)
+  } else {
+    with_busy_keys(sample, head, Size(missing))
   }
-
-  // Some busy keys are missing. The first uses can still be trusted, since a busy key has only one.
-  // The head takes what it can, since heaping it all on one distance would show a false knee.
-  allowed = min(head_errors * head.variance.sqrt(), F64(missing))
-  by_chance = allowed.to_int() else panic("it's no more than the skipped uses")
-  var weights = bands.map(band => Size(band.sum()))
-  for at, weight in reweighed(bands[1..head.end], Size(weight_of(bands[1..head.end]) + by_chance)) {
-    weights[1 + at] = weight
-  }
-
-  Correction { bands: weights, busy: Size(missing - by_chance) }
 }
 
-// The repeats in the bands before `end`.
-data Head { end: Size, variance: F64 }
-
-// Returns the head whose weight depends most on which keys were followed. That's judged by its
-// groups, but it's taken to rest on no fewer keys than the size that would serve it.
-fn least_certain_head(bands: [Band], one_in: OneIn) -> Head {
-  var best = Head { end: 1, variance: 0.0 }, totals: List<F64> = List.filled(bands[0].size, 0.0)
-  for at in 1..bands.size {
-    add_band(edit totals, bands[at])
-    keys = max(groups.longest_in(at) + 1, one_in)
+// Returns the head that has the most variance. That's judged by its groups, but it's taken to rest
+// on no fewer keys than the size that would serve it.
+fn least_certain_head(sample: Groups, one_in: OneIn) -> Head {
+  var best = Head { band_count: 0, variance: 0.0 }
+  var totals: List<F64> = List.filled(sample.count, 0.0)
+  for band, row in sample.bands() {
+    add_row(edit totals, row)
+    keys = max(groups.longest_in(band) + 1, one_in)
     uses = totals.sum() * F64(one_in) / F64(one_in - 1)
     variance = min(variance_of(totals, one_in), uses * uses * F64(one_in - 1) / F64(keys))
-    if variance > best.variance { best = Head { end: at + 1, variance } }
+    if variance > best.variance { best = Head { band_count: band + 1, variance } }
   }
 
   best
 }
 
-// Brings these bands to a new total, by counting some groups for more and others for less. So the
-// difference goes to the bands where the groups disagree, and the others keep their weight.
-fn reweighed(bands: [Band], total: Size) -> List<Size> {
-  if bands.is_empty() { return [] }
-  factors = chance.factors_for(totals_of(bands), F64(total))
-  weights = bands.map(band => chance.weighted_sum(band.map(weight => F64(weight)), factors))
+// Returns how many uses this sample could miss by chance alone.
+fn tolerated_shortfall(sample: Groups, head: Head, one_in: OneIn) -> F64 {
+  of_all = variance_of(totals_of(all_rows(sample), sample.count), one_in)
+  of_first_uses = variance_of(totals_of([sample.first_uses[..]], sample.count), one_in)
+
+  // A followed key or two can have most of the variance, and they shouldn't excuse the loss of far
+  // busier ones. So it only counts as far as the head bears it out.
+  variance = min(of_all, of_first_uses + sparsest_loop * head.variance)
+  per_use = max(variance / F64(max(sample.total(), 1)), F64(one_in - 1))
+  chance.shortfall(tolerated_errors, variance, per_use)
+}
+
+// Spreads the error over the whole sample, including its first uses.
+fn by_chance_alone(sample: Groups, skipped: Size) -> Correction {
+  var bands = reweighed(all_rows(sample), sample.count, skipped)
+  _first_uses = bands.remove(0)
+  Correction { bands, busy: 0 }
+}
+
+// Gives the head what chance allows it, and the rest of the missing uses to busy keys. Giving those
+// all of them would show a false knee. The first uses can be trusted, since a busy key has only
+// one.
+fn with_busy_keys(sample: Groups, head: Head, missing: Size) -> Correction {
+  allowed = min(head_errors * head.variance.sqrt(), F64(missing))
+  by_chance = allowed.to_int() else panic("it's no more than the missing uses")
+
+  rows = sample.bands()
+  head_rows = rows[..head.band_count]
+  head_total = Size(head_rows.sum(row => row.sum()) + by_chance)
+  var bands = reweighed(head_rows, sample.count, head_total)
+  for row in rows[head.band_count..] { bands.push(Size(row.sum())) }
+  Correction { bands, busy: Size(missing - by_chance) }
+}
+
+// Brings these rows to a new total, by counting some groups for more and others for less, and
+// returns each row's part. So the difference goes to the rows where the groups disagree, and the
+// others keep their weight.
+fn reweighed(rows: [Row], group_count: Size, total: Size) -> List<Size> {
+  if rows.is_empty() { return [] }
+  factors = chance.factors_for(totals_of(rows, group_count), F64(total))
+  weights = rows.map(row => chance.weighted_sum(row.map(weight => F64(weight)), factors))
   chance.apportion(total, weights)
 }
+
+// The first uses, and then each band of repeats.
+fn all_rows(sample: Groups) -> List<Row> { [sample.first_uses[..]] + sample.bands() }
 
 // The totals leave out the followed uses themselves, whose number is as uncertain as the rest.
 fn variance_of(totals: [F64], one_in: OneIn) -> F64 {
   chance.variance(totals) * F64(one_in) / F64(one_in - 1)
 }
 
-// Returns each group's total in these bands.
-fn totals_of(bands: [Band]) -> List<F64> {
-  var totals: List<F64> = List.filled(bands[0].size, 0.0)
-  for band in bands { add_band(edit totals, band) }
+// Returns each group's total in these rows.
+fn totals_of(rows: [Row], group_count: Size) -> List<F64> {
+  var totals: List<F64> = List.filled(group_count, 0.0)
+  for row in rows { add_row(edit totals, row) }
   totals
 }
 
-fn add_band(edit totals: [F64], band: Band) {
-  for group, weight in band { totals[group] += F64(weight) }
+fn add_row(edit totals: [F64], row: Row) {
+  for group, weight in row { totals[group] += F64(weight) }
 }
-
-fn weight_of(bands: [Band]) -> Weight { bands.sum(band => band.sum()) }

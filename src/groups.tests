@@ -1,11 +1,11 @@
 test "each doubling of the distance has eight bands" {
   expect [0, 1, 15, 16, 17, 18, 31, 32].map(distance => band_for(distance))
-    == [1, 2, 16, 17, 17, 18, 24, 25]
+    == [0, 1, 15, 16, 16, 17, 23, 24]
   for distance in 8..5000 { expect band_for(2 * distance) == band_for(distance) + 8 }
 }
 
 test "a band ends where the next begins" {
-  for band in 1..430 {
+  for band in 0..429 {
     expect band_for(longest_in(band)) == band and band_for(longest_in(band) + 1) == band + 1
   }
 }
@@ -15,7 +15,7 @@ test "a key's uses all go to one group" {
   groups.add_first_use(4, 10)
   groups.add_repeat(1, 4, 20)
   groups.add_repeat(0, 5, 30)
-  expect groups.weights == [0, 10, 0, 0, 0, 30, 0, 20, 0]
+  expect groups.first_uses == [0, 10, 0] and groups.repeats == [0, 0, 30, 0, 20, 0]
 }
 
 test "the weight since earlier groups is just what was added" (
@@ -31,7 +31,16 @@ test "the weight since earlier groups is just what was added" (
     added.add_repeat(distance, hash, weight)
   }
 
-  added.weights.grow_to(groups.weights.size, 0)
+  added.repeats.grow_to(groups.repeats.size, 0)
   expect groups.includes(earlier) and groups.since(earlier) == added
-  if added.weights.sum() > 0 { expect not earlier.includes(groups) }
+  if added.total() > 0 { expect not earlier.includes(groups) }
+}
+
+test "first uses are subtracted too" {
+  var groups = Groups.new(2)
+  groups.add_first_use(0, 10)
+  earlier = copy groups
+  groups.add_first_use(1, 20)
+  expect groups.includes(earlier) and not earlier.includes(groups)
+  expect groups.since(earlier).first_uses == [0, 20]
 }

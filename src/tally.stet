@@ -23,7 +23,7 @@ pub type Tally {
   pub readonly groups: Groups,
 }
   claim @unseen.exact_below == @seen.exact_below
-  claim @groups.count() == @seen.exact_below.clamp(1, 64)
+  claim @groups.count == @seen.exact_below.clamp(1, 64)
   claim @seen.weights.sum() == @seen_repeats
   claim @near_size <= @seen.exact_below and @unseen.is_empty_below(@near_size)
 
