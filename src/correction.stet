@@ -1,6 +1,7 @@
 // Makes a sample agree with the true number of skipped uses. Those that it doesn't account for are
 // put down to chance as far as chance allows, and the rest to busy keys that weren't followed.
 
+import ./bands { longest_in }
 import ./chance
 import ./groups { Groups, Row }
 import ./sampling { OneIn }
@@ -46,7 +47,7 @@ fn least_certain_head(sample: Groups, one_in: OneIn) -> Head {
   var totals: List<F64> = List.filled(sample.count, 0.0)
   for band, row in sample.bands() {
     add_row(edit totals, row)
-    keys = max(groups.longest_in(band) + 1, one_in)
+    keys = max(longest_in(band) + 1, one_in)
     uses = totals.sum() * F64(one_in) / F64(one_in - 1)
     variance = min(variance_of(totals, one_in), uses * uses * F64(one_in - 1) / F64(keys))
     if variance > best.variance { best = Head { band_count: band + 1, variance } }

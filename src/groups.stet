@@ -1,13 +1,11 @@
 // Keeps a coarse histogram for each of several groups of keys. Where the groups agree, the sample
 // can be trusted, and where they differ, it depends on which few keys happened to be followed.
 
-import ./histogram { Weight }
+import ./bands { band_for, max_bands }
 import ./sampling { Hash }
+import ./weights { Weight, added, includes }
 
 const max_groups = 64
-
-// The repeats are in bands, with this many for each doubling of the distance.
-const bands_per_doubling = 8
 
 // Each group's weight of first uses, or of the repeats in one band.
 pub type Row = [Weight]
@@ -20,8 +18,7 @@ pub type Groups {
   repeats: List<Weight> = [],
 } where 1 <= count <= max_groups
   claim @first_uses.size <= @count
-  // This many bands cover the longest distance that there can be.
-  claim @repeats.size <= 440 * @count
+  claim @repeats.size <= max_bands * @count
 
 // There's no call for more groups than keys.
 pub fn Groups.new(max_keys: Size) -> Groups { Groups { count: max_keys.clamp(1, max_groups) } }
@@ -46,8 +43,8 @@ fn Groups.group_for(self, hash: Hash) -> Size { hash % @count }
 // Whether this could be `earlier` with more weight added.
 pub fn Groups.includes(self, earlier: Groups) -> Bool {
   @count == earlier.count
-    and histogram.includes(@first_uses, earlier.first_uses)
-    and histogram.includes(@repeats, earlier.repeats)
+    and includes(@first_uses, earlier.first_uses)
+    and includes(@repeats, earlier.repeats)
 }
 
 // Returns the weight that has been added to `earlier`.
@@ -56,8 +53,8 @@ pub fn Groups.since(self, earlier: Groups) -> Groups {
 
   Groups {
     count: @count,
-    first_uses: histogram.added(@first_uses, earlier.first_uses),
-    repeats: histogram.added(@repeats, earlier.repeats),
+    first_uses: added(@first_uses, earlier.first_uses),
+    repeats: added(@repeats, earlier.repeats),
   }
 }
 
@@ -65,17 +62,3 @@ pub fn Groups.total(self) -> Weight { @first_uses.sum() + @repeats.sum() }
 
 // Returns the row of each band of repeats, from the shortest distances to the longest.
 pub fn Groups.bands(self) -> List<Row> { @repeats.chunks(@count).list() }
-
-pub fn band_for(distance: Size) -> Size {
-  claim result < 440
-
-  shift = (u64(distance) / (2 * bands_per_doubling)).bit_width()
-  shift * bands_per_doubling + (distance >> shift)
-}
-
-// Returns the longest distance that a band has.
-pub fn longest_in(band: Size) -> Size {
-  if band < bands_per_doubling { return band }
-  shift = band / bands_per_doubling - 1
-  ((bands_per_doubling + band % bands_per_doubling + 1) << shift) - 1
-}

@@ -1,19 +1,18 @@
 // Counts repeats by distance, in memory that grows only with the logarithm of the longest.
 
-import ./groups { band_for }
+import ./bands { band_for }
 import ./profile { Bin, is_ascending, repeats_at }
+import ./slots
+import ./weights { Weight, added, includes }
 
-// Past the exact distances, each doubling has 2^8 slots, so a distance is rounded up by under 0.4%.
-const precision_bits = 8
-const slots_per_doubling = 1 << precision_bits
-
-// One followed use stands for many, and with a poor enough hash their sum would overflow an Int.
-pub type Weight = i128 where it >= 0
+// Past the exact distances, each doubling has this many slots, so a distance is rounded up by under
+// 0.4%.
+const slots_per_doubling = 256
+const max_rounded_slots = slots.count(slots_per_doubling)
 
 // Each distance under `exact_below` has a slot of its own.
 pub type Histogram { pub readonly exact_below: Size, pub readonly weights: List<Weight> = [] }
-  // This many more slots cover the longest distance that there can be.
-  claim @weights.size <= @exact_below + 12_800
+  claim @weights.size <= @exact_below + max_rounded_slots
 
 // The size of its weights.
 pub spec fn Histogram.bytes(self) -> Int { 16 * @weights.size }
@@ -73,15 +72,6 @@ pub fn Histogram.includes(self, earlier: Histogram) -> Bool {
   earlier.exact_below == @exact_below and includes(@weights, earlier.weights)
 }
 
-pub fn includes(later: [Weight], earlier: [Weight]) -> Bool {
-  if earlier.size > later.size { return false }
-  for slot, weight in earlier {
-    if weight > later[slot] { return false }
-  }
-
-  true
-}
-
 // Returns the weight that has been added to `earlier`.
 pub fn Histogram.since(self, earlier: Histogram) -> Histogram {
   claim result.exact_below == @exact_below and result.is_exact() == @is_exact()
@@ -93,12 +83,6 @@ pub fn Histogram.since(self, earlier: Histogram) -> Histogram {
   claim if earlier.weights.is_empty() { result == self }
 
   Histogram { exact_below: @exact_below, weights: added(@weights, earlier.weights) }
-}
-
-pub fn added(later: [Weight], earlier: [Weight]) -> List<Weight> {
-  var weights = copy later
-  for slot, weight in earlier { weights[slot] -= weight }
-  weights
 }
 
 pub fn Histogram.total(self) -> Weight { @weights.sum() }
@@ -163,21 +147,16 @@ pub fn Histogram.bins(self) -> List<Bin> {
 // Returns the distance of the bin that this one is counted in.
 pub fn Histogram.rounded(self, distance: Size) -> Size { @longest_in(@slot_for(distance)) }
 
-// Past the exact distances, a slot is like a small float, with an exponent and some leading bits.
 fn Histogram.slot_for(self, distance: Size) -> Size {
-  claim result < @exact_below + 12_800
+  claim result < @exact_below + max_rounded_slots
 
   if distance < @exact_below { return distance }
-  excess = distance - @exact_below
-  shift = (u64(excess) / (2 * slots_per_doubling)).bit_width()
-  @exact_below + shift * slots_per_doubling + (excess >> shift)
+  @exact_below + slots.slot_for(distance - @exact_below, slots_per_doubling)
 }
 
 fn Histogram.longest_in(self, slot: Size) -> Size {
-  if slot < @exact_below + slots_per_doubling { return slot }
-  shift = (slot - @exact_below) / slots_per_doubling - 1
-  leading_bits = slots_per_doubling + (slot - @exact_below) % slots_per_doubling
-  @exact_below + ((leading_bits + 1) << shift) - 1
+  if slot < @exact_below { return slot }
+  @exact_below + slots.longest_in(slot - @exact_below, slots_per_doubling)
 }
 
 // A distance is rounded up by under 0.4%, and never down.
