@@ -56,11 +56,11 @@ pub type Profiler<K: Key + Copy + Owned + Hashed> {
   // The cutoff is at the first of its steps where the keys fit.
   claim overflows_before(@current_cutoff.steps, @history, @scrambler, @max_keys)
   claim @tally.use_count() == @history.keys.size
-  claim @tally.seen.exact_below == @max_keys and @recency.is_sized_for(@max_keys)
-  claim @window.uses == @history and @window.max_keys == @tally.near_size
+  claim @tally.max_keys() == @max_keys and @recency.is_sized_for(@max_keys)
+  claim @window.uses == @history and @window.near_size == @tally.near_size
   claim @window.size() <= @tally.near_size <= @max_keys
   // Apart from the maps of the keys, these are all that grows. Spare room in a list isn't counted.
-  claim @recency.timeline.bytes() + @tally.bytes() + @window.bytes()
+  claim @recency.timeline.bytes() + @tally.histogram_bytes() + @window.bytes()
     <= 37 * @max_keys + 13 * @tally.near_size + 410_000
   claim @tally.groups.bytes() <= 7100 * min(@max_keys, 64)
   claim every distance in 0..@tally.near_size {

@@ -111,7 +111,7 @@ pub fn Profile.since(self, earlier: Profile) -> Profile {
 
   end = @checkpoint else panic("the later profile is itself a period's")
   start = earlier.checkpoint else panic("the earlier profile is itself a period's")
-  if start.tally.seen.exact_below != end.tally.seen.exact_below { panic("the key limits differ") }
+  if start.tally.max_keys() != end.tally.max_keys() { panic("the key limits differ") }
   if start.scrambler != end.scrambler { panic("the seeds differ") }
   if earlier.near_size != @near_size { panic("the near sizes differ") }
   if earlier.uses() > @uses() { panic("the earlier profile has more uses than the later") }

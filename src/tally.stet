@@ -27,22 +27,26 @@ pub type Tally {
   claim @seen.weights.sum() == @seen_repeats
   claim @near_size <= @seen.exact_below and @unseen.is_empty_below(@near_size)
 
-pub fn Tally.new(exact_below: Size, near_size: Size = 0) -> Tally {
-  require near_size <= exact_below
+// With `max_keys` different keys, every distance is under that, so those are the ones kept exactly.
+pub fn Tally.new(max_keys: Size, near_size: Size = 0) -> Tally {
+  require near_size <= max_keys
 
   Tally {
     near_size,
-    seen: Histogram.new(exact_below),
-    unseen: Histogram.new(exact_below),
-    groups: Groups.new(exact_below),
+    seen: Histogram.new(exact_below: max_keys),
+    unseen: Histogram.new(exact_below: max_keys),
+    groups: Groups.new(max_keys),
   }
 }
+
+// The key limit that it was made for.
+pub fn Tally.max_keys(self) -> Size { @seen.exact_below }
 
 // `uses`, for claims, where the sum has no limit.
 pub spec fn Tally.use_count(self) -> Int { @skipped + @seen_first_uses + @seen_repeats }
 
-// The size of its histograms, apart from those of the groups.
-pub spec fn Tally.bytes(self) -> Int { @seen.bytes() + @unseen.bytes() }
+// The size of `seen` and `unseen`. The groups have a limit of their own.
+pub spec fn Tally.histogram_bytes(self) -> Int { @seen.bytes() + @unseen.bytes() }
 
 // Whether nothing has been skipped or rounded.
 pub fn Tally.is_exact(self) -> Bool { @skipped == 0 and @seen.is_exact() }

@@ -5,19 +5,19 @@ part proofs/timeline
 
 const word_bits = 64
 
-// A group of counts fills a cache line.
+// A node's counts fill a cache line.
 const fanout = 8
 
 // For each child of a node, how many positions are vacated in the children before it.
-type Group = [u64; fanout]
+type Counts = [u64; fanout]
 
-// What vacating a position in each child adds to its group.
-const increments: List<Group> = List.filled_by(fanout, child => increment_for(child))
+// What vacating a position in each child adds to its parent's counts.
+const increments: List<Counts> = List.filled_by(fanout, child => increment_for(child))
 
-fn increment_for(child: Int) -> Group {
-  var group: Group = [0; fanout]
-  for later in child + 1..fanout { group[later] = 1 }
-  group
+fn increment_for(child: Int) -> Counts {
+  var counts: Counts = [0; fanout]
+  for later in child + 1..fanout { counts[later] = 1 }
+  counts
 }
 
 // Each position has a bit in `vacated`, and `levels` is a tree over those words, from the leaves
@@ -26,7 +26,7 @@ fn increment_for(child: Int) -> Group {
 // the processor predicts them.
 pub type Timeline {
   vacated: List<u64>,
-  levels: List<List<Group>>,
+  levels: List<List<Counts>>,
   pub readonly next: Size,
   // The positions that have been vacated, as a plain list.
   pub readonly gaps: ProofOnly<List<Int>>,
@@ -69,9 +69,9 @@ spec fn words_agree(words: [u64], gaps: [Int]) -> Bool {
   }
 }
 
-spec fn level_agrees(level: [Group], height: Int, gaps: [Int]) -> Bool {
-  every parent, group in level {
-    every child in 0..fanout { group[child] == gaps_left_of(gaps, height, parent, child) }
+spec fn level_agrees(level: [Counts], height: Int, gaps: [Int]) -> Bool {
+  every parent, counts in level {
+    every child in 0..fanout { counts[child] == gaps_left_of(gaps, height, parent, child) }
   }
 }
 
@@ -86,7 +86,7 @@ pub fn Timeline.new(occupied: Size, spare: Size) -> Timeline {
   claim occupied + spare <= result.capacity() < occupied + spare + word_bits
 
   words = (occupied + spare).ceil_div(word_bits)
-  var levels = List<List<Group>>(), nodes = words
+  var levels = List<List<Counts>>(), nodes = words
   while nodes > 1 {
     invariant every word in 0..words { ancestor(word, levels.size) < nodes }
     invariant 3 * levels.sum(level => level.size) + nodes <= words + if nodes > 1 { 0 } else { 2 }
@@ -132,11 +132,11 @@ internal fn Timeline.vacate(edit self, position: Size) {
     invariant every above in height..@levels.size { level_agrees(@levels[above], above, @gaps) }
 
     spec before = level
-    edit group = level[node / fanout]
+    edit counts = level[node / fanout]
     increment = increments[node % fanout]
 
     // A count can't pass the number of positions. Leaving out the guard lets this be vectorized.
-    for child in 0..fanout { group[child] = group[child] +% increment[child] }
+    for child in 0..fanout { counts[child] = counts[child] +% increment[child] }
     proof counting_agrees(before, level, height, @gaps, position)
     node /= fanout
   }

@@ -8,7 +8,8 @@ import ./recency as recencies
 import ./recency { Recency }
 
 pub type Window<K: Key + Copy + Owned> {
-  pub readonly max_keys: Size,
+  // It holds this many keys at most.
+  pub readonly near_size: Size,
   recency: Recency<K>,
   // The keys' slots as they were when this was last refilled, with the oldest at the end. Keeping
   // it in order at every use would cost more than passing over the keys that have been used since.
@@ -16,9 +17,9 @@ pub type Window<K: Key + Copy + Owned> {
   // Every use so far, including those of the keys that were forgotten.
   pub readonly uses: ProofOnly<History<K>>,
 }
-  claim holds_latest(@recency, @uses, @max_keys)
-  claim @recency.size() <= @max_keys and @recency.is_sized_for(@max_keys)
-  claim @candidates.size <= @max_keys + 1
+  claim holds_latest(@recency, @uses, @near_size)
+  claim @recency.size() <= @near_size and @recency.is_sized_for(@near_size)
+  claim @candidates.size <= @near_size + 1
 
 // Whether it has just the keys whose next use would be near, and all the uses since each of them.
 spec fn holds_latest<K: Key + Copy + Owned>(
@@ -37,27 +38,27 @@ pub spec fn Window.size(self) -> Int { @recency.size() }
 // The size of all but its map of the keys.
 pub spec fn Window.bytes(self) -> Int { @recency.timeline.bytes() + 8 * @candidates.size }
 
-pub fn Window.new(max_keys: Size) -> Window<K> {
-  claim result.max_keys == max_keys and result.uses.keys.is_empty()
+pub fn Window.new(near_size: Size) -> Window<K> {
+  claim result.near_size == near_size and result.uses.keys.is_empty()
 
-  Window { max_keys, recency: Recency.new(), candidates: [], uses: proof_only(History {}) }
+  Window { near_size, recency: Recency.new(), candidates: [], uses: proof_only(History {}) }
 }
 
-// Makes `key` the latest. Returns its distance if it's a repeat at a distance under `max_keys`.
+// Makes `key` the latest. Returns its distance if it's a repeat at a distance under `near_size`.
 pub fn Window.touch(edit self, key: K) -> Size? {
-  claim (result is not none) == (old @uses).is_near(key, @max_keys)
+  claim (result is not none) == (old @uses).is_near(key, @near_size)
   claim if result is some(distance) { distance == (old @uses).distance_of(key) }
-  claim @uses == (old @uses).then(key) and @max_keys == old @max_keys
+  claim @uses == (old @uses).then(key) and @near_size == old @near_size
 
   spec earlier = @uses
   @uses = proof_only(@uses.then(key))
-  if @max_keys == 0 { return none }
+  if @near_size == 0 { return none }
 
   spec before = @recency
   distance = @recency.touch(key)
-  proof latest_after_use(before, @recency, earlier, @max_keys, key)
+  proof latest_after_use(before, @recency, earlier, @near_size, key)
   proof recencies.distances_are_under_size(@recency)
-  if @recency.size() > @max_keys { forget_oldest(edit @recency, edit @candidates) }
+  if @recency.size() > @near_size { forget_oldest(edit @recency, edit @candidates) }
   distance
 }
 

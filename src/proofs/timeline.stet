@@ -36,8 +36,8 @@ proof fn one_level_up(gaps: [Int], height: Int, position: Int) {
 }
 
 proof fn counting_agrees(
-  before: [Group],
-  after: [Group],
+  before: [Counts],
+  after: [Counts],
   height: Int,
   gaps: [Int],
   position: Size,
