@@ -1,8 +1,8 @@
 // Rules that span several calls. This file is only here for its proofs, and users can't import it.
 
 import ./reuse { Hashed, History, MaxKeys, Profile, Profiler, Use }
+import ./src/histogram { repeats_at }
 import ./src/history as histories
-import ./src/profile as profiles
 
 // Whatever came before, a followed key is a repeat exactly when it has been used already. So a key
 // that was dropped never comes back looking new.
@@ -58,7 +58,7 @@ pub fn repeats_within(
 proof fn bins_add_up(profile: Profile, distances: [Int], limit: Int) {
   require limit <= Int.max_value(), every distance in distances { distance >= 0 }
   require every distance in 0..=limit {
-    profiles.repeats_at(profile.bins, distance) == distances.count_of(distance)
+    repeats_at(profile.bins, distance) == distances.count_of(distance)
   }
 
   decreases max(limit + 1, 0)
@@ -70,7 +70,7 @@ proof fn bins_add_up(profile: Profile, distances: [Int], limit: Int) {
     bins_add_up(profile, distances, limit - 1)
     prove profile.bins.sum(bin => if bin.distance <= limit { bin.repeats } else { 0 })
       == profile.bins.sum(bin => if bin.distance <= limit - 1 { bin.repeats } else { 0 })
-        + profiles.repeats_at(profile.bins, limit)
+        + repeats_at(profile.bins, limit)
   }
 }
 
@@ -94,7 +94,7 @@ pub fn period_after(
   claim if result.is_exact() { result.first_uses == keys.size - start - distances.size }
   claim every distance: Int {
     if result.is_exact() or 0 <= distance < near_size {
-      profiles.repeats_at(result.bins, distance) == distances.count_of(distance)
+      repeats_at(result.bins, distance) == distances.count_of(distance)
     }
   }
 
@@ -133,7 +133,7 @@ pub fn period_between(earlier: Profiler<Int>, later: Profiler<Int>) -> Profile {
 
   claim result.one_in == later.one_in()
   claim every distance in 0..later.max_keys {
-    profiles.repeats_at(result.bins, distance)
+    repeats_at(result.bins, distance)
       >= later.times_returned(distance) - earlier.times_returned(distance)
   }
 

@@ -13,6 +13,7 @@ pub module
 
 part proofs/reuse
 
+import ./src/histogram { repeats_at }
 import ./src/history as histories
 import ./src/profile as profiles
 import ./src/recency as recencies
@@ -22,7 +23,7 @@ import ./src/tally { Tally }
 import ./src/window { Window }
 
 pub type Profile = profiles.Profile
-pub type Bin = profiles.Bin
+pub type Bin = histogram.Bin
 pub type Hash = sampling.Hash
 pub trait Hashed = sampling.Hashed
 
@@ -248,19 +249,19 @@ pub fn Profiler.profile(self) -> Profile {
   claim if result.is_exact() { result.first_uses == @history.key_count() }
   claim if result.is_exact() {
     every distance: Int {
-      profiles.repeats_at(result.bins, distance) == @history.distances().count_of(distance)
+      repeats_at(result.bins, distance) == @history.distances().count_of(distance)
     }
   }
 
   // Sampled or not, the near distances are a full scan's.
   claim result.near_size == @near_size()
   claim every distance in 0..@near_size() {
-    profiles.repeats_at(result.bins, distance) == @history.distances().count_of(distance)
+    repeats_at(result.bins, distance) == @history.distances().count_of(distance)
   }
 
   // No correction takes away a repeat that was really seen.
   claim every distance in 0..@max_keys {
-    profiles.repeats_at(result.bins, distance) >= @times_returned(distance)
+    repeats_at(result.bins, distance) >= @times_returned(distance)
   }
 
   prove sample_of(@history, @scrambler, sampling.limit_after(0)) == @history

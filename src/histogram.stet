@@ -1,7 +1,6 @@
 // Counts repeats by distance, in memory that grows only with the logarithm of the longest.
 
 import ./bands { band_for }
-import ./profile { Bin, is_ascending, repeats_at }
 import ./slots
 import ./weights { Weight, added, includes }
 
@@ -9,6 +8,19 @@ import ./weights { Weight, added, includes }
 // 0.4%.
 const slots_per_doubling = 256
 const max_rounded_slots = slots.count(slots_per_doubling)
+
+// `distance` other keys came between each of these repeats and the previous use of its key.
+pub data Bin { distance: Size, repeats: Size }
+
+pub spec fn is_ascending(bins: [Bin]) -> Bool {
+  every j in 0..bins.size {
+    every i in 0..j { bins[i].distance < bins[j].distance }
+  }
+}
+
+pub spec fn repeats_at(bins: [Bin], distance: Int) -> Int {
+  bins.sum(bin => if bin.distance == distance { bin.repeats } else { 0 })
+}
 
 // Each distance under `exact_below` has a slot of its own.
 pub type Histogram { pub readonly exact_below: Size, pub readonly weights: List<Weight> = [] }

@@ -2,13 +2,11 @@
 
 part proofs/profile
 
+import ./histogram { Bin, is_ascending, repeats_at }
 import ./sampling { OneIn, Scrambler }
-import ./tally { Tally }
+import ./tally { Estimate, Tally }
 
 const default_min_gain = 0.05
-
-// `distance` other keys came between each of these repeats and the previous use of its key.
-pub data Bin { distance: Size, repeats: Size }
 
 // What a period needs to know of the profiler at each of its ends. The tally has the key limit and
 // the near size, and each seed has a scrambler of its own.
@@ -28,7 +26,7 @@ pub type Profile {
   // The number of repeats before each bin, and then in all of them.
   totals: List<Size>,
   // A period's profile has none.
-  checkpoint: Checkpoint? = none,
+  checkpoint: Checkpoint?,
 }
   claim is_ascending(@bins)
   claim @totals.size == @bins.size + 1
@@ -49,37 +47,33 @@ spec fn sums_up(tally: Tally, one_in: Int, near_size: Int, first_uses: Int, bins
     }
 }
 
-pub spec fn is_ascending(bins: [Bin]) -> Bool {
-  every j in 0..bins.size {
-    every i in 0..j { bins[i].distance < bins[j].distance }
-  }
-}
-
-pub spec fn repeats_at(bins: [Bin], distance: Int) -> Int {
-  bins.sum(bin => if bin.distance == distance { bin.repeats } else { 0 })
-}
-
-internal fn of_bins(
+// Builds a profiler's own profile if it's given a checkpoint, and otherwise a period's.
+fn of_estimate(
+  take estimate: Estimate,
   one_in: Int,
-  first_uses: Size,
-  take bins: List<Bin>,
-  near_size: Size = 0,
+  near_size: Size,
+  take checkpoint: Checkpoint?,
 ) -> Profile {
-  proved require is_ascending(bins)
+  proved require is_ascending(estimate.bins)
+  proved require if checkpoint is some(kept) {
+    sums_up(kept.tally, one_in, near_size, estimate.first_uses, estimate.bins)
+  }
 
-  claim result.one_in == one_in and result.first_uses == first_uses and result.bins == bins
-  claim result.near_size == near_size and result.is_period()
+  claim result.first_uses == estimate.first_uses and result.bins == estimate.bins
+  claim result.one_in == one_in and result.near_size == near_size
+  claim result.checkpoint == checkpoint
 
+  Estimate { first_uses, bins } = take estimate
   var totals: List<Size> = [0]
   for at, bin in bins { totals.push(totals[at] + bin.repeats) }
-  Profile { one_in, near_size, first_uses, bins, totals }
+  Profile { one_in, near_size, first_uses, bins, totals, checkpoint }
 }
 
 // Returns a profile of all of a profiler's uses, at which a period can start or end.
 pub fn of_profiler(tally: Tally, one_in: OneIn, scrambler: Scrambler) -> Profile {
   require one_in > 1 or tally.is_exact()
 
-  Profile { ..tally.profile(one_in), checkpoint: Checkpoint { scrambler, tally } }
+  of_estimate(tally.estimate(one_in), one_in, tally.near_size, Checkpoint { scrambler, tally })
 }
 
 // Returns the profile of just the uses after `earlier` was taken and before this was. A repeat
@@ -117,7 +111,10 @@ pub fn Profile.since(self, earlier: Profile) -> Profile {
   if earlier.uses() > @uses() { panic("the earlier profile has more uses than the later") }
   if not end.tally.includes(start.tally) { panic("the profiles are of different profilers") }
 
-  end.tally.profile_since(start.tally, @one_in)
+  // The counts are subtracted before they're corrected, since a correction can leave a later
+  // profile with less in a bin than an earlier one.
+  period = end.tally.since(start.tally)
+  of_estimate(period.estimate(@one_in), @one_in, @near_size, checkpoint: none)
 }
 
 // Whether it came from `since`, and not straight from a profiler.

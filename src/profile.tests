@@ -1,9 +1,13 @@
 import ../tests/model { scanned_knees }
 
-fn profile_of(counts: [(Int, Int)]) -> Profile {
-  require every at in 1..counts.size { counts[at - 1].0 < counts[at].0 }
+fn exact_profile(first_uses: Size, bins: [Bin]) -> Profile {
+  require every at in 1..bins.size { bins[at - 1].distance < bins[at].distance }
 
-  of_bins(1, 0, counts.map(((distance, repeats)) => Bin { distance, repeats }))
+  of_estimate(Estimate { first_uses, bins }, one_in: 1, near_size: 0, checkpoint: none)
+}
+
+fn profile_of(counts: [(Int, Int)]) -> Profile {
+  exact_profile(0, counts.map(((distance, repeats)) => Bin { distance, repeats }))
 }
 
 // Makes a profile from any list, by taking each distance as the gap after the previous one.
@@ -14,7 +18,7 @@ fn drawn_profile(steps: [(u8, u8)], first_uses: Size = 0) -> Profile {
     bins.push(Bin { distance, repeats: 1 + Int(repeats) })
   }
 
-  of_bins(1, first_uses, bins)
+  exact_profile(first_uses, bins)
 }
 
 test "the share within a distance includes that distance" {

@@ -2,9 +2,7 @@
 
 import ./correction
 import ./groups { Groups }
-import ./histogram { Histogram }
-import ./profile as profiles
-import ./profile { Profile, repeats_at }
+import ./histogram { Bin, Histogram, is_ascending, repeats_at }
 import ./sampling { Hash, OneIn }
 
 pub type Tally {
@@ -132,7 +130,7 @@ pub fn Tally.includes(self, earlier: Tally) -> Bool {
 }
 
 // Returns the tally of the uses that have been added to `earlier`.
-fn Tally.since(self, earlier: Tally) -> Tally {
+pub fn Tally.since(self, earlier: Tally) -> Tally {
   Tally {
     near_size: @near_size,
     skipped: @skipped - earlier.skipped,
@@ -144,15 +142,12 @@ fn Tally.since(self, earlier: Tally) -> Tally {
   }
 }
 
-// Profiles the uses that have been added to `earlier`. The counts are subtracted before they're
-// corrected, since a correction can leave a later profile with less in a bin than an earlier one.
-pub fn Tally.profile_since(self, earlier: Tally, one_in: OneIn) -> Profile {
-  @since(earlier).profile(one_in)
-}
+// All of a tally's uses, including the skipped ones, as first uses and repeats.
+pub data Estimate { first_uses: Size, bins: List<Bin> }
 
 // Adds up what was seen and an estimate of the rest. Only the skipped uses are in doubt.
-pub fn Tally.profile(self, one_in: OneIn) -> Profile {
-  claim result.one_in == one_in and every bin in result.bins { bin.repeats > 0 }
+pub fn Tally.estimate(self, one_in: OneIn) -> Estimate {
+  claim is_ascending(result.bins) and every bin in result.bins { bin.repeats > 0 }
   claim if one_in > 1 or @is_exact() {
     result.first_uses + result.bins.sum(bin => bin.repeats) == @use_count()
   }
@@ -167,18 +162,17 @@ pub fn Tally.profile(self, one_in: OneIn) -> Profile {
     repeats_at(result.bins, distance) >= @seen.weight_in(distance)
   }
 
-  claim result.near_size == @near_size
   claim every distance in 0..@near_size {
     repeats_at(result.bins, distance) == @seen.weight_in(distance)
   }
 
   if one_in == 1 {
-    return profiles.of_bins(1, @seen_first_uses, @seen.bins(), @near_size)
+    return Estimate { first_uses: @seen_first_uses, bins: @seen.bins() }
   }
 
   var histogram = @skipped_repeats(one_in)
   histogram.add_all(@seen)
-  profiles.of_bins(one_in, Size(@uses() - histogram.total()), histogram.bins(), @near_size)
+  Estimate { first_uses: Size(@uses() - histogram.total()), bins: histogram.bins() }
 }
 
 // Estimates which of the skipped uses were repeats. What the sample stands for seldom adds up to

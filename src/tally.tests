@@ -1,12 +1,16 @@
 import ../test/support { as_pairs }
 
-test "a sample that's scaled past the range of an Int still gives a profile" {
+fn Estimate.repeats_within(self, distance: Int) -> Int {
+  @bins.sum(bin => if bin.distance <= distance { bin.repeats } else { 0 })
+}
+
+test "a sample that's scaled past the range of an Int still gives an estimate" {
   one_in = 1 << 56
   var tally = Tally.new(10)
   tally.add_first_use(0, one_in)
   for _ in 0..1000 { _ = tally.add_repeat(0, 9, one_in) }
-  profile = tally.profile(one_in)
-  expect profile.first_uses == 1 and profile.repeats_within(1001) == 1000
+  estimate = tally.estimate(one_in)
+  expect estimate.first_uses == 1 and estimate.repeats_within(1001) == 1000
 }
 
 // At one in ten, 384 first uses and 128 repeats at a distance of 99 were followed, and they're
@@ -22,7 +26,7 @@ fn tally_with_uses(uses: Int, near_size: Size = 0) -> Tally {
 }
 
 fn bins_with_uses(uses: Int) -> List<(Int, Int)> {
-  as_pairs(tally_with_uses(uses).profile(10).bins)
+  as_pairs(tally_with_uses(uses).estimate(10).bins)
 }
 
 // The four keys have a standard error of 459, and chance explains up to 2168 missing uses. Past
@@ -43,7 +47,7 @@ test "repeats that are sooner than the sample can tell rest on one followed key"
   for _ in 0..8500 { tally.add_skipped() }
   for hash in 0..400 { tally.add_first_use(hash, 10) }
   for _ in 0..100 { _ = tally.add_repeat(0, 0, 2) }
-  expect as_pairs(tally.profile(10).bins) == [(1, 513), (9, 4487)]
+  expect as_pairs(tally.estimate(10).bins) == [(1, 513), (9, 4487)]
 }
 
 // One key's groups would give its 1000 uses a standard error of 1046. The thousand keys that come
@@ -53,7 +57,7 @@ test "one followed key that returns late doesn't excuse the loss of a busy one" 
   for _ in 0..3456 + 900 + 2000 { tally.add_skipped() }
   for hash in 0..384 { tally.add_first_use(hash, 10) }
   for _ in 0..100 { _ = tally.add_repeat(0, 99, 10) }
-  expect as_pairs(tally.profile(10).bins) == [(9, 1719), (999, 1281)]
+  expect as_pairs(tally.estimate(10).bins) == [(9, 1719), (999, 1281)]
 }
 
 type Rate = Int where 2 <= it <= 10
@@ -62,7 +66,7 @@ type Step = first_uses(u8) | repeats(u8, Distance) | skips(u8)
 
 // Twenty first uses and `count` repeats are exact, and the steps are sampled. The 200 repeats at a
 // distance of 0 keep the number of uses from limiting any other distance.
-fn profile_after(count: Int, distance: Distance, steps: [Step], one_in: Rate) -> Profile {
+fn estimate_after(count: Int, distance: Distance, steps: [Step], one_in: Rate) -> Estimate {
   var tally = Tally.new(1000)
   for _ in 0..20 { tally.add_first_use(0, 1) }
   for _ in 0..200 { _ = tally.add_repeat(0, 0, 1) }
@@ -75,21 +79,21 @@ fn profile_after(count: Int, distance: Distance, steps: [Step], one_in: Rate) ->
     }
   }
 
-  tally.profile(one_in)
+  tally.estimate(one_in)
 }
 
-test "repeats from before sampling add themselves to a profile, and change nothing else" (
+test "repeats from before sampling add themselves to an estimate, and change nothing else" (
   count: u16,
   distance: Distance,
   steps: List<Step>,
   one_in: Rate,
 ) {
-  without = profile_after(0, distance, steps, one_in)
-  profile = profile_after(count, distance, steps, one_in)
-  expect profile.first_uses == without.first_uses
+  without = estimate_after(0, distance, steps, one_in)
+  estimate = estimate_after(count, distance, steps, one_in)
+  expect estimate.first_uses == without.first_uses
   for limit in 0..200 {
     added = if limit >= distance { Int(count) } else { 0 }
-    expect profile.repeats_within(limit) == without.repeats_within(limit) + added
+    expect estimate.repeats_within(limit) == without.repeats_within(limit) + added
   }
 }
 
@@ -97,7 +101,7 @@ test "repeats from before sampling add themselves to a profile, and change nothi
 fn bins_past_near_size(uses: Int, near_repeats: Int) -> List<(Int, Int)> {
   var tally = tally_with_uses(uses, 60)
   for _ in 0..near_repeats { tally.add_near_repeat(59) }
-  as_pairs(tally.profile(10).bins)
+  as_pairs(tally.estimate(10).bins)
 }
 
 // No correction reaches under the near size, and the near repeats have no part in it.
@@ -120,7 +124,7 @@ fn period_of(first_uses: Int, repeats: Int, skipped: Int) -> (Int, List<(Int, In
   for hash in 0..first_uses { tally.add_first_use(hash, 10) }
   for hash in 0..repeats { _ = tally.add_repeat(hash, 4, 10) }
 
-  period = tally.profile_since(earlier, 10)
+  period = tally.since(earlier).estimate(10)
   (period.first_uses, as_pairs(period.bins))
 }
 
