@@ -157,7 +157,7 @@ pub fn Profile.share_within(self, distance: Int) -> F64? {
   claim if result is some(share) { 0.0 <= share <= 1.0 }
   claim if result is some(share) { share == F64(@repeats_within(distance)) / F64(@repeats()) }
 
-  if @repeats() == 0 { none } else { @share_of(@repeats_within(distance)) }
+  if @repeats() == 0 { none } else { fraction(@repeats_within(distance), @repeats()) }
 }
 
 // The repeats that are served by the larger size and not by the smaller.
@@ -193,18 +193,10 @@ pub fn Profile.size_for(self, share: F64) -> Size? {
   }
 
   if @repeats() == 0 { return none }
-  bins_needed = @totals.partition_point(total => @share_of(total) < share)
-  prove @share_of(@repeats()) == 1.0 and @share_of(0) == 0.0
-  prove bins_needed <= @bins.size
-  proof serves_first_bins(self, bins_needed)
-  prove every size in 0..@size_serving(bins_needed) { @share_between(0, size) < share } by {
-    share_rises(@repeats_between(0, size), @totals[bins_needed - 1], @repeats())
-  }
-
-  if bins_needed == 0 { 0 } else { @bins[bins_needed - 1].distance + 1 }
+  @smallest_size_for(share, out_of: @repeats())
 }
 
-// The repeats that a size serves, as a share of all the uses.
+// What `share_of_uses_served` returns if there are any uses. Only claims can use it.
 pub spec fn Profile.uses_share(self, size: Int) -> F64 {
   F64(@repeats_between(0, size)) / F64(@uses())
 }
@@ -216,7 +208,7 @@ pub fn Profile.share_of_uses_served(self, size: Size) -> F64? {
   claim if result is some(share) { share == @uses_share(size) }
 
   prove @repeats_between(0, size) == @repeats_within(size - 1)
-  if @uses() == 0 { none } else { @share_of_uses(@repeats_within(size - 1)) }
+  if @uses() == 0 { none } else { fraction(@repeats_within(size - 1), @uses()) }
 }
 
 // Returns the smallest size that serves at least this share of all uses. It's none if no size does,
@@ -235,13 +227,32 @@ pub fn Profile.size_for_share_of_uses(self, share: F64) -> Size? {
   }
 
   if @uses() == 0 { return none }
-  bins_needed = @totals.partition_point(total => @share_of_uses(total) < share)
+  @smallest_size_for(share, out_of: @uses())
+}
+
+// Returns the smallest size that serves at least this share of `out_of` uses, or none if no size
+// does.
+fn Profile.smallest_size_for(self, share: F64, out_of: Size) -> Size? {
+  proved require 0.0 <= share <= 1.0 and out_of > 0 and out_of >= @bins.sum(bin => bin.repeats)
+
+  claim if out_of == @repeats() { result is not none }
+  claim if result is some(size) { fraction(@repeats_between(0, size), out_of) >= share }
+  claim every smaller: Size {
+    if result is none or (result is some(size) and smaller < size) {
+      fraction(@repeats_between(0, smaller), out_of) < share
+    }
+  }
+
+  bins_needed = @totals.partition_point(total => fraction(total, out_of) < share)
+  prove fraction(out_of, out_of) == 1.0 and fraction(0, out_of) == 0.0
   prove every size: Size {
-    if bins_needed > @bins.size or size < @size_serving(bins_needed) { @uses_share(size) < share }
+    if bins_needed > @bins.size or size < @size_serving(bins_needed) {
+      fraction(@repeats_between(0, size), out_of) < share
+    }
   } by {
     if bins_needed <= @bins.size { serves_first_bins(self, bins_needed) }
     if bins_needed > @bins.size or size < @size_serving(bins_needed) {
-      share_rises(@repeats_between(0, size), @totals[bins_needed - 1], @uses())
+      share_rises(@repeats_between(0, size), @totals[bins_needed - 1], out_of)
     }
   }
 
@@ -323,12 +334,10 @@ fn Profile.gain(self, smaller: Int, larger: Int) -> F64 {
     @repeats_between(smaller, larger) == @repeats_within(larger - 1) - @repeats_within(smaller - 1)
   }
 
-  @share_of(@repeats_within(larger - 1) - @repeats_within(smaller - 1))
+  fraction(@repeats_within(larger - 1) - @repeats_within(smaller - 1), @repeats())
 }
 
-fn Profile.share_of(self, repeats: Int) -> F64 { F64(repeats) / F64(@repeats()) }
-
-fn Profile.share_of_uses(self, repeats: Int) -> F64 { F64(repeats) / F64(@uses()) }
+fn fraction(part: Int, whole: Int) -> F64 { F64(part) / F64(whole) }
 
 pub proof fn share_never_falls(profile: Profile, near: Int, far: Int) {
   require near <= far
