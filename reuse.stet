@@ -122,32 +122,15 @@ pub fn Profiler.new(
 // Records one use of a key. It's inline because a call would add a third to the time of a skipped
 // use.
 pub inline fn Profiler.record(edit self, key: K) -> ignorable Use {
-  spec earlier = old @history
-  spec followed = (old self).sample_below((old self).cutoff())
-  spec is_near = earlier.is_near(key, (old self).near_size())
-
-  claim @history == earlier.then(key)
-
-  // A near repeat has its true distance, whether or not its key is followed.
-  claim if is_near {
-    result is :repeat(distance) and distance == earlier.distance_of(key)
-  }
+  claim @history == (old @history).then(key) and (old self).is_right_answer(key, result)
 
   // Until sampling begins, each use is what a full scan would find.
   claim if (old self).one_in() == 1 {
-    if earlier.keys.has(key) {
-      result is :repeat(distance) and distance == earlier.distance_of(key)
+    if (old @history).keys.has(key) {
+      result is :repeat(distance) and distance == (old @history).distance_of(key)
     } else {
       result is :first
     }
-  }
-
-  // After that, any other repeat's distance is scaled up from a scan of the followed keys.
-  claim if not is_near and result is :repeat(distance) {
-    distance == max(
-      min((followed.distance_of(key) + 1) * (old self).one_in() - 1, earlier.keys.size),
-      @near_size(),
-    )
   }
 
   claim every distance in 0..@max_keys {
@@ -155,21 +138,13 @@ pub inline fn Profiler.record(edit self, key: K) -> ignorable Use {
       == (old self).times_returned(distance) + Int(result is :repeat(found) and found == distance)
   }
 
-  claim (result is :skipped) == not (is_near or (old self).follows(key))
-  claim (result is :repeat(_)) == (is_near or (old self).keeps(key))
-  claim if result is not :skipped { (result is :repeat(_)) == earlier.keys.has(key) }
-  claim every other: K {
-    @keeps(other) == (@follows(other) and (other == key or (old self).keeps(other)))
-  }
+  claim @has_settings_of(old self) and @kept_keys() <= (old self).kept_keys() + 1
 
-  claim every other: K { @hash_of(other) == (old self).hash_of(other) }
-  claim @kept_keys() <= (old self).kept_keys() + 1
-  claim @max_keys == old @max_keys and @cutoff() <= (old self).cutoff()
-  claim @near_size() == (old self).near_size()
-
-  // The cutoff only moves for a new key that doesn't fit.
+  // The cutoff never rises, and only falls for a new key that doesn't fit.
   claim @cutoff() == (old self).cutoff()
-    or (result is :first and (old self).kept_keys() == @max_keys)
+    or (@cutoff() < (old self).cutoff()
+      and result is :first
+      and (old self).kept_keys() == @max_keys)
 
   proof still_overflows(@current_cutoff.steps, @history, @scrambler, @max_keys, key)
   proof histories.count_one_more(@history, key)
@@ -201,6 +176,29 @@ pub inline fn Profiler.record(edit self, key: K) -> ignorable Use {
   }
 
   :first
+}
+
+// Whether this is what `record` has to return for the key.
+spec fn Profiler.is_right_answer(self, key: K, answer: Use) -> Bool {
+  if @history.is_near(key, @near_size()) {
+    // A near repeat has its true distance, whether or not its key is followed.
+    answer is :repeat(distance) and distance == @history.distance_of(key)
+  } else if not @follows(key) {
+    answer is :skipped
+  } else if not @history.keys.has(key) {
+    answer is :first
+  } else {
+    // Any other repeat's distance is scaled up from a scan of the followed keys.
+    scaled = (@sample_below(@cutoff()).distance_of(key) + 1) * @one_in() - 1
+    answer is :repeat(distance) and distance == max(min(scaled, @history.keys.size), @near_size())
+  }
+}
+
+// Whether they have the same key limit, near size and hashes.
+spec fn Profiler.has_settings_of(self, other: Profiler<K>) -> Bool {
+  @max_keys == other.max_keys
+    and @near_size() == other.near_size()
+    and every key: K { @hash_of(key) == other.hash_of(key) }
 }
 
 // Lowers the cutoff, and drops the keys that it leaves out, until the rest fit.

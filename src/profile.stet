@@ -267,9 +267,6 @@ fn Profile.smallest_size_for(self, share: F64, out_of: Size) -> Size? {
 pub fn Profile.knees(self, min_gain: F64 = default_min_gain) -> List<Size> {
   require 0.0 < min_gain <= 1.0
 
-  claim every size in result { @gain(size / 2, size) >= min_gain }
-  claim every size in result { @gain(size, 2 * size) < min_gain }
-
   // They're in order, and a size is listed exactly when it's a knee.
   claim every at in 1..result.size { result[at - 1] < result[at] }
   claim every size: Size {
@@ -282,22 +279,12 @@ pub fn Profile.knees(self, min_gain: F64 = default_min_gain) -> List<Size> {
   // The share only rises at a bin, so no size in between can be the first to qualify.
   for at, bin in @bins {
     invariant every knee in knees { at > 0 and 0 < knee <= @bins[at - 1].distance + 1 }
-    invariant every knee in knees { @gain(knee / 2, knee) >= min_gain }
     invariant @knees_agree(knees, at, min_gain)
 
     spec before = knees
     size = bin.distance + 1
     smaller = max(size / 2, knees.last() else 0)
-    if @gain(smaller, size) >= min_gain and @gain(size, 2 * size) < min_gain {
-      spec served = @repeats_within(size - 1)
-      prove @repeats_within(size / 2 - 1) <= @repeats_within(smaller - 1) <= served <= @repeats()
-      proof share_rises(
-        served - @repeats_within(smaller - 1),
-        served - @repeats_within(size / 2 - 1),
-        @repeats(),
-      )
-      knees.push(size)
-    }
+    if @gain(smaller, size) >= min_gain and @gain(size, 2 * size) < min_gain { knees.push(size) }
 
     prove knees
       == if @is_knee(size, before.last() else 0, min_gain) { before + [size] } else { before }
@@ -315,6 +302,13 @@ pub fn Profile.knees(self, min_gain: F64 = default_min_gain) -> List<Size> {
 
 // Whether more room stops helping much at this size, given the previous knee or else 0.
 pub spec fn Profile.is_knee(self, size: Int, previous: Int, min_gain: F64) -> Bool {
+  // So the whole of the last doubling gains enough. An importer's proof wouldn't find that alone.
+  claim if result { @share_between(size / 2, size) >= min_gain } by {
+    if @repeats() > 0 {
+      wider_gains_more(self, max(size / 2, previous), size, size / 2, size)
+    }
+  }
+
   @repeats() > 0
     and @share_between(max(size / 2, previous), size) >= min_gain
     and @share_between(size, 2 * size) < min_gain

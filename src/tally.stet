@@ -82,10 +82,6 @@ pub fn Tally.add_near_repeat(edit self, distance: Size) {
 // Adds a repeat that isn't near, and had `followed_between` followed keys since its last use.
 // Returns its distance among all the keys.
 pub fn Tally.add_repeat(edit self, hash: Hash, followed_between: Size, one_in: OneIn) -> Size {
-  claim if one_in == 1 and @near_size <= followed_between <= (old self).uses() {
-    result == followed_between
-  }
-
   claim result == max(min((followed_between + 1) * one_in - 1, (old self).use_count()), @near_size)
   claim @use_count() == (old self).use_count() + 1
   claim @seen_first_uses == old @seen_first_uses and @seen.exact_below == old @seen.exact_below
