@@ -144,6 +144,7 @@ pub fn Histogram.bins(self) -> List<Bin> {
 
   var bins = List<Bin>()
   for slot, weight in @weights {
+    // An exact distance is its own slot, so it has its bin once the loop has passed it.
     invariant every distance in 0..@exact_below {
       repeats_at(bins, distance) == if distance < slot { @weight_in(distance) } else { 0 }
     }

@@ -93,6 +93,7 @@ proof fn no_knee_before_bins(profile: Profile, min_gain: F64) {
       profile.bins.size > 0 and size > profile.bins[0].distance
     }
   } by {
+    // A knee gains something, so it serves at least one bin.
     knee_is_past_previous(profile, size, 0, min_gain)
   }
 }
