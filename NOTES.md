@@ -30,6 +30,10 @@
   often smaller than `max_keys`, and at first only half of it.
 - A sampled repeat that isn't near, with `n` followed keys in between, is given the distance
   `(n + 1) * one_in - 1`, but never more than the number of uses before it, or less than the near size.
+- A correction allows chance about four standard errors, and its part goes to the distances that rest on
+  the fewest followed keys. If that can't cover all the missing uses, chance gets just three standard errors
+  of the least certain repeats, and no first uses. The rest are busy keys' repeats, at distance
+  `one_in - 1`. A sample that stands for too many uses is always put down to chance.
 - Each profile's estimate is corrected afresh. So a later profile may have fewer repeats in a bin than an
   earlier one, and a period's estimates needn't be the later profile's less the earlier's.
 - A correction treats repeats alike if their distances are within about an eighth of each other, so thin

@@ -47,3 +47,15 @@ test "a busy key beside a loop that has few followed keys" {
   expect profile.one_in == 175 and profile.first_uses == 156_997 and profile.repeats() == 43_003
   expect profile.knees() == [175, 10_248]
 }
+
+test "the shop in README.md gets the sizes that are shown there" {
+  var profiler = Profiler<Text>.new(max_keys: 16_384, near_size: 1000)
+  for visit in 0..500_000 {
+    profiler.record("/offers/{visit % 100}")
+    profiler.record("/products/{visit % 50_000}")
+  }
+
+  profile = profiler.profile()
+  expect profile.size_for_share_of_uses(0.4) == 200 and profile.is_exact_at(200)
+  expect profile.size_for_share_of_uses(0.9) == 50_432 and profile.one_in == 4
+}
