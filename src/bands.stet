@@ -9,8 +9,10 @@ pub const max_bands = slots.count(bands_per_doubling)
 pub fn band_for(distance: Size) -> Size {
   claim result < max_bands
 
-  slots.slot_for(distance, bands_per_doubling)
+  slots.slot_for(distance, exact_below: 0, per_doubling: bands_per_doubling)
 }
 
 // Returns the longest distance that a band has.
-pub fn longest_in(band: Size) -> Size { slots.longest_in(band, bands_per_doubling) }
+pub fn longest_in(band: Size) -> Size {
+  slots.longest_in(band, exact_below: 0, per_doubling: bands_per_doubling)
+}

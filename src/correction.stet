@@ -5,6 +5,7 @@ import ./bands { longest_in }
 import ./chance
 import ./groups { Groups, Row }
 import ./sampling { OneIn }
+import ./weights { Weight }
 
 // How far the sample may fall short by chance alone, in standard errors.
 const tolerated_errors = 4.0
@@ -26,15 +27,19 @@ pub data Correction { bands: List<Size>, busy: Size }
 // return soon are few and busy, so the weight of a head depends on which of them were followed.
 data Head { band_count: Size, variance: F64 }
 
+// The weight of a whole sample, and each group's part of it.
+data Totals { all: Weight, by_group: List<F64> }
+
 pub fn correct(sample: Groups, skipped: Size, one_in: OneIn) -> Correction {
   require one_in > 1
 
-  missing = skipped - sample.total()
+  totals = Totals { all: sample.total(), by_group: totals_of(all_rows(sample), sample.count) }
   head = least_certain_head(sample, one_in)
+  missing = skipped - totals.all
 
   // Only chance can give a sample too many uses, so there's no limit on that side.
-  if F64(missing) <= tolerated_shortfall(sample, head, one_in) {
-    by_chance_alone(sample, skipped)
+  if F64(missing) <= tolerated_shortfall(sample, totals, head, one_in) {
+    by_chance_alone(sample, totals, skipped)
   } else {
     with_busy_keys(sample, head, Size(missing))
   }
@@ -57,27 +62,27 @@ fn least_certain_head(sample: Groups, one_in: OneIn) -> Head {
 }
 
 // Returns how many uses this sample could miss by chance alone.
-fn tolerated_shortfall(sample: Groups, head: Head, one_in: OneIn) -> F64 {
-  of_all = variance_of(totals_of(all_rows(sample), sample.count), one_in)
-  of_first_uses = variance_of(totals_of([sample.first_uses[..]], sample.count), one_in)
+fn tolerated_shortfall(sample: Groups, totals: Totals, head: Head, one_in: OneIn) -> F64 {
+  of_all = variance_of(totals.by_group, one_in)
+  of_first_uses = variance_of(totals_of([sample.first_uses()], sample.count), one_in)
 
   // A followed key or two can have most of the variance, and they shouldn't excuse the loss of far
   // busier ones. So it only counts as far as the head bears it out.
   variance = min(of_all, of_first_uses + sparsest_loop * head.variance)
-  per_use = max(variance / F64(max(sample.total(), 1)), F64(one_in - 1))
+  per_use = max(variance / F64(max(totals.all, 1)), F64(one_in - 1))
   chance.shortfall(tolerated_errors, variance, per_use)
 }
 
 // Spreads the error over the whole sample, including its first uses.
-fn by_chance_alone(sample: Groups, skipped: Size) -> Correction {
-  var bands = reweighed(all_rows(sample), sample.count, skipped)
+fn by_chance_alone(sample: Groups, totals: Totals, skipped: Size) -> Correction {
+  var bands = reweighed(all_rows(sample), totals.by_group, skipped)
   _first_uses = bands.remove(0)
   Correction { bands, busy: 0 }
 }
 
-// Gives the head what chance allows it, and the rest of the missing uses to busy keys. Giving those
-// all of them would show a false knee. The first uses can be trusted, since a busy key has only
-// one.
+// Gives the head as many of the missing uses as chance allows, since heaping them all on one
+// distance would show a false knee. The rest go to busy keys. The first uses can still be trusted,
+// since a busy key has only one.
 fn with_busy_keys(sample: Groups, head: Head, missing: Size) -> Correction {
   allowed = min(head_errors * head.variance.sqrt(), F64(missing))
   by_chance = allowed.to_int() else panic("it's no more than the missing uses")
@@ -85,7 +90,7 @@ fn with_busy_keys(sample: Groups, head: Head, missing: Size) -> Correction {
   rows = sample.bands()
   head_rows = rows[..head.band_count]
   head_total = Size(head_rows.sum(row => row.sum()) + by_chance)
-  var bands = reweighed(head_rows, sample.count, head_total)
+  var bands = reweighed(head_rows, totals_of(head_rows, sample.count), head_total)
   for row in rows[head.band_count..] { bands.push(Size(row.sum())) }
   Correction { bands, busy: Size(missing - by_chance) }
 }
@@ -93,15 +98,15 @@ fn with_busy_keys(sample: Groups, head: Head, missing: Size) -> Correction {
 // Brings these rows to a new total, by counting some groups for more and others for less, and
 // returns each row's part. So the difference goes to the rows where the groups disagree, and the
 // others keep their weight.
-fn reweighed(rows: [Row], group_count: Size, total: Size) -> List<Size> {
+fn reweighed(rows: [Row], group_totals: [F64], total: Size) -> List<Size> {
   if rows.is_empty() { return [] }
-  factors = chance.factors_for(totals_of(rows, group_count), F64(total))
+  factors = chance.factors_for(group_totals, F64(total))
   weights = rows.map(row => chance.weighted_sum(row.map(weight => F64(weight)), factors))
   chance.apportion(total, weights)
 }
 
 // The first uses, and then each band of repeats.
-fn all_rows(sample: Groups) -> List<Row> { [sample.first_uses[..]] + sample.bands() }
+fn all_rows(sample: Groups) -> List<Row> { [sample.first_uses()] + sample.bands() }
 
 // The totals leave out the followed uses themselves, whose number is as uncertain as the rest.
 fn variance_of(totals: [F64], one_in: OneIn) -> F64 {

@@ -3,7 +3,8 @@ test "a key's uses all go to one group" {
   groups.add_first_use(4, 10)
   groups.add_repeat(1, 4, 20)
   groups.add_repeat(0, 5, 30)
-  expect groups.first_uses == [0, 10, 0] and groups.repeats == [0, 0, 30, 0, 20, 0]
+  expect groups.first_uses() == [0, 10, 0] and groups.bands().size == 2
+  expect groups.bands()[0] == [0, 0, 30] and groups.bands()[1] == [0, 20, 0]
 }
 
 test "the weight since earlier groups is just what was added" (
@@ -19,7 +20,7 @@ test "the weight since earlier groups is just what was added" (
     added.add_repeat(distance, hash, weight)
   }
 
-  added.repeats.grow_to(groups.repeats.size, 0)
+  added.weights.grow_to(groups.weights.size, 0)
   expect groups.includes(earlier) and groups.since(earlier) == added
   if added.total() > 0 { expect not earlier.includes(groups) }
 }
@@ -30,5 +31,5 @@ test "first uses are subtracted too" {
   earlier = copy groups
   groups.add_first_use(1, 20)
   expect groups.includes(earlier) and not earlier.includes(groups)
-  expect groups.since(earlier).first_uses == [0, 20]
+  expect groups.since(earlier).first_uses() == [0, 20]
 }

@@ -163,13 +163,11 @@ pub fn Histogram.rounded(self, distance: Size) -> Size { @longest_in(@slot_for(d
 fn Histogram.slot_for(self, distance: Size) -> Size {
   claim result < @exact_below + max_rounded_slots
 
-  if distance < @exact_below { return distance }
-  @exact_below + slots.slot_for(distance - @exact_below, slots_per_doubling)
+  slots.slot_for(distance, @exact_below, slots_per_doubling)
 }
 
 fn Histogram.longest_in(self, slot: Size) -> Size {
-  if slot < @exact_below { return slot }
-  @exact_below + slots.longest_in(slot - @exact_below, slots_per_doubling)
+  slots.longest_in(slot, @exact_below, slots_per_doubling)
 }
 
 // A distance is rounded up by under 0.4%, and never down.

@@ -64,8 +64,13 @@ fn of_estimate(
   claim result.checkpoint == checkpoint
 
   Estimate { first_uses, bins } = take estimate
-  var totals: List<Size> = [0]
-  for at, bin in bins { totals.push(totals[at] + bin.repeats) }
+  var totals: List<Size> = [0], total: Size = 0
+  totals.reserve(bins.size)
+  for bin in bins {
+    total += bin.repeats
+    totals.push(total)
+  }
+
   Profile { one_in, near_size, first_uses, bins, totals, checkpoint }
 }
 
